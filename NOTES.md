@@ -1,0 +1,15 @@
+# Notes
+
+## Open questions about the spec
+- **Must the lamp be taken?** The spec only implies it. Here the door at the top stays shut until it is.
+- **What does a ghost do when its lap is over and yours isn't?** Here the stair is endless for it too, so it's back on the first step on the next tick, and repeats its lap.
+- **What if a ghost walks into you?** It can't give way, so it shoves you. If you have nowhere to go, it passes through you.
+- **Must every lamp be winnable?** Here a lamp is within one jump of a head, as the spec says. Whether you can get onto that head in time depends on the laps that you left.
+
+## Rules that must always hold
+1. A ghost is exactly where I was on that tick of its lap, whatever happens around it, and every lap that I finish leaves one.
+2. Each lamp is within one jump of a step, or of a place that a ghost's head really reaches before the timer runs out.
+3. Each lamp hangs higher above the stairs than the last.
+4. I can't walk into a ghost from the side, and I never fall through a head or a step.
+5. A lap counts only when I reach the top with its lamp, and then I'm back on the first step.
+6. The game ends when the lap timer runs out, and never sooner. Then all of my laps are replayed together.
