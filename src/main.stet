@@ -6,7 +6,7 @@ import io
 import screen_io { ScreenIo }
 import terminal
 import extra/term_ui as ui
-import ./climber { Climber }
+import ./game { Game }
 import ./view
 
 // Climb an endless stair on the heads of your earlier laps.
@@ -16,10 +16,10 @@ data Options is cli.Cli {}
 const time_to_stop = 5s
 
 // Takes over the terminal, runs the view until it ends, and then puts the terminal back.
-fn run_on_screen(edit climber: Climber) -> ui.Ending {
+fn run_on_screen(edit game: Game) -> ui.Ending {
   (ending, received) = terminal.full_screen(time_to_stop, screen => with ScreenIo = screen.io() {
     options = ui.Options { uses_mouse: false }
-    ui.run(edit climber, options, (edit draft, edit provider) => with ui.View = edit provider {
+    ui.run(edit game, options, (edit draft, edit provider) => with ui.View = edit provider {
       view.show(edit draft)
     })
   })
@@ -31,8 +31,8 @@ fn run_on_screen(edit climber: Climber) -> ui.Ending {
 
 fn main() -> u8 {
   _ = cli.read<Options>("stair") catch e { return cli.report(e) }
-  var climber = Climber.new()
-  ending = run_on_screen(edit climber) catch e {
+  var game = Game.new()
+  ending = run_on_screen(edit game) catch e {
     return io.report(1, "stair: can't use the terminal: {e}")
   }
 

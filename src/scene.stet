@@ -1,11 +1,15 @@
 // What the stair and those on it look like.
 import extra/tui { Color, Frame }
-import ./climber { Climber }
+import ./game { Game }
 import ./picture { Picture }
 import ./stair { Spot, pixel }
 
 const climber_color = Color.numbered(231)
 
+const door_color = Color.numbered(78)
+const ghost_colors: List<u8> = [74, 169, 72, 140, 173, 37, 167, 69, 107, 133]
+
+const doorway: List<Text> = [".###.", "#...#", "#...#", "#...#", "#...#", "#...#", "#...#"]
 const standing: List<Text> = [".#.", "###", ".#.", "#.#"]
 const striding: List<Text> = [".#.", "###", ".#.", ".#."]
 
@@ -13,11 +17,22 @@ const striding: List<Text> = [".#.", "###", ".#.", ".#."]
 const ground_depth = 2
 const headroom = 14
 
-pub fn draw_lap(edit frame: Frame, climber: Climber) {
-  var picture = backdrop(frame, climber.spot)
-  draw_body(edit picture, climber.spot, climber_color)
+pub fn draw_lap(edit frame: Frame, game: Game) {
+  spot = game.climber.spot
+  var picture = backdrop(frame, spot)
+  draw_doors(edit picture)
+  for index, ghost in game.ghosts {
+    draw_body(edit picture, ghost.at(game.tick()), ghost_color(index))
+  }
+
+  draw_body(edit picture, spot, climber_color)
+
+  // This picks the climber out of the crowd, even without colors.
+  picture.mark(to_pixels(spot.x) + 1, to_pixels(spot.y + stair.body_height) + 1, "▾", climber_color)
   picture.show(edit frame)
 }
+
+pub fn ghost_color(index: Size) -> Color { :numbered(ghost_colors[index % ghost_colors.size]) }
 
 fn to_pixels(length: Int) -> Int { length.floor_div(pixel) }
 
@@ -67,6 +82,13 @@ fn draw_stair(edit picture: Picture) {
       picture.dot(x, y, :numbered(if y == surface - 1 { tread } else { stone }))
     }
   }
+}
+
+// The two doorways look alike, because they're the two sides of one door.
+fn draw_doors(edit picture: Picture) {
+  top = to_pixels(stair.floor_under(stair.last_x))
+  picture.sprite(-1, 0, doorway, door_color)
+  picture.sprite(to_pixels(stair.last_x) - 1, top, doorway, door_color)
 }
 
 fn draw_body(edit picture: Picture, spot: Spot, color: Color) {

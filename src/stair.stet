@@ -16,6 +16,8 @@ pub const body_height = 4 * pixel
 // Where a body's left side is when it touches the far end of the top step.
 pub const last_x = length - body_width
 
+pub const door_height = 6 * pixel
+
 // The lower left corner of a climber or a ghost.
 pub data Spot { x: Int, y: Int }
 
@@ -29,6 +31,8 @@ pub fn floor_under(x: Int) -> Int { height_at(x + body_width - 1) }
 
 // Whether a body is between the two ends of the stair, and not inside a step.
 pub fn Spot.is_in_open(self) -> Bool { 0 <= @x <= last_x and @y >= floor_under(@x) }
+
+pub fn Spot.is_at_door(self) -> Bool { @x == last_x and @y < floor_under(last_x) + door_height }
 
 test "a body stands on the highest step that's under it" {
   expect floor_under(0) == 0

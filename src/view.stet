@@ -1,10 +1,11 @@
 // What the screen shows, and what each key does.
 import extra/term_ui as ui
-import extra/tui { Key }
-import ./climber { Climber, Move }
+import extra/tui { Key, Style }
+import ./climber { Move }
+import ./game { Game, lap_ticks, ticks_per_second }
 import ./scene
 
-const tick_length = 50ms
+const tick_length = 1s / ticks_per_second
 
 const controls: List<(Key, Move)> = [
   (:left, :left),
@@ -19,14 +20,48 @@ const controls: List<(Key, Move)> = [
 ]
 
 // This runs again after every key or timer, so change the state only inside a handler.
-pub fn show(edit climber: Climber) {
+pub fn show(edit game: Game) {
   for (key, move) in controls {
-    if ui.is_pressed(key) { climber.steer(move) }
+    if ui.is_pressed(key) { game.steer(move) }
   }
 
   if ui.is_pressed(:char('q')) { ui.quit() }
-  if ui.every("tick", tick_length) { climber.advance() }
+  if ui.every("tick", tick_length) { game.advance() }
 
-  ui.canvas((edit frame) => scene.draw_lap(edit frame, climber))
+  show_timer(game)
+  ui.label(advice(game), align: :center)
+  ui.canvas((edit frame) => scene.draw_lap(edit frame, game))
   ui.label("← → run   ↓ stop   Space jump   q quit", align: :center)
+}
+
+const timer_columns = 40
+
+fn show_timer(game: Game) {
+  ticks_left = lap_ticks - game.tick()
+  filled = (ticks_left * timer_columns).ceil_div(lap_ticks)
+  bar = "━".repeat(filled) + "·".repeat(timer_columns - filled)
+  style = Style {
+    bold: true,
+    color: if ticks_left <= 5 * ticks_per_second { :red } else { :usual },
+  }
+
+  ui.label(
+    "Lap {game.ghosts.size + 1}  {seconds(ticks_left).pad_start(5)}  {bar}",
+    style: style,
+    align: :center,
+  )
+}
+
+// This rounds up, so that it says 0.0s only when the time has come.
+fn seconds(ticks: Size) -> Text {
+  tenths = (ticks * 10).ceil_div(ticks_per_second)
+  "{tenths / 10}.{tenths % 10}s"
+}
+
+fn advice(game: Game) -> Text {
+  match game.phase {
+    :ready => "The clock starts when you move."
+    :climbing => "Get to the door at the top."
+    :over => "The timer wins."
+  }
 }

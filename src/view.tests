@@ -1,14 +1,14 @@
 // A Session runs the view with no terminal.
 import ./stair { Spot }
 
-type Player { climber: Climber, session: ui.Session }
+type Player { game: Game, session: ui.Session }
 
 fn Player.new(size: (Int, Int) = (80, 24)) -> Player {
-  Player { climber: Climber.new(), session: ui.Session.new(size) }
+  Player { game: Game.new(), session: ui.Session.new(size) }
 }
 
 fn Player.screen(edit self) -> Text {
-  frame = @session.render((edit provider) => with ui.View = edit provider { show(edit @climber) })
+  frame = @session.render((edit provider) => with ui.View = edit provider { show(edit @game) })
   frame.text()
 }
 
@@ -28,13 +28,21 @@ test "the arrows and the letters both steer" {
   player.press(right, 5)
   player.press(left, 2)
   player.press(stop, 2)
-  expect player.climber.spot == Spot { x: 12, y: 0 }
+  expect player.game.climber.spot == Spot { x: 12, y: 0 }
   player.press(each(" ", "w", "\x1b[A"), 1)
-  expect player.climber.spot == Spot { x: 12, y: 9 }
+  expect player.game.climber.spot == Spot { x: 12, y: 9 }
 }
 
 test "the climber is drawn on the first step" {
   var player = Player.new()
   screen = player.screen()
   expect screen.contains("▄█▄") and screen.contains("▄▀▄")
+}
+
+test "the timer counts down from the first key" {
+  var player = Player.new()
+  player.press("", 10)
+  expect player.screen().contains("Lap 1  20.0s")
+  player.press("s", 30)
+  expect player.screen().contains("Lap 1  18.5s")
 }

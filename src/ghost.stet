@@ -1,0 +1,25 @@
+// The replay of one lap. Nothing can change a ghost once it's made.
+import ./stair { Spot }
+
+pub type Ghost { pub readonly path: List<Spot> } where not path.is_empty()
+
+// `path` has the climber's spot on each tick of the lap, from tick 0.
+pub fn Ghost.new(take path: List<Spot>) -> Ghost {
+  require not path.is_empty()
+  claim result.path == old path
+
+  Ghost { path }
+}
+
+// The stair is endless for a ghost too, so after the end of its lap it begins again.
+pub fn Ghost.at(self, tick: Size) -> Spot {
+  claim if tick < @path.size { result == @path[tick] }
+  claim result == @path[tick % @path.size]
+
+  @path[tick % @path.size]
+}
+
+test "a ghost goes round and round" {
+  ghost = Ghost.new([Spot { x: 0, y: 0 }, Spot { x: 4, y: 9 }, Spot { x: 8, y: 17 }])
+  expect List.filled_by(7, tick => ghost.at(tick).x) == [0, 4, 8, 0, 4, 8, 0]
+}
