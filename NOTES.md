@@ -13,3 +13,9 @@
 4. I can't walk into a ghost from the side, and I never fall through a head or a step.
 5. A lap counts only when I reach the top with its lamp, and then I'm back on the first step.
 6. The game ends when the lap timer runs out, and never sooner. Then all of my laps are replayed together.
+
+## Other rules
+- A ghost that already overlaps you doesn't block you until you've parted, since every lap starts from the same spot.
+- You can jump up through a ghost from below.
+- A jump still works if its key is up to four ticks early for a landing, or late for an edge.
+- Reaching the door on the timer's last tick counts.

@@ -1,5 +1,6 @@
-// How the player's climber runs, jumps and falls, one tick at a time.
-import ./stair { Spot }
+// How the player's climber runs, jumps and falls among the ghosts, one tick at a time.
+import ./ghost { Motion }
+import ./stair { Spot, body_height, body_width }
 
 // How far a running climber moves in a tick.
 pub const stride = 4
@@ -42,18 +43,64 @@ pub fn Climber.steer(edit self, move: Move) {
   }
 }
 
-pub fn Climber.advance(edit self) {
+// Moves the climber for one tick, during which the ghosts move as `crowd` says.
+pub fn Climber.advance(edit self, crowd: [Motion]) {
+  // Nobody falls through a head that was under their feet, however fast it rises.
+  claim every ghost in crowd {
+    if old @spot.y >= ghost.from.y + body_height and (@spot.x - ghost.to.x).abs() < body_width {
+      @spot.y >= ghost.to.y + body_height
+    }
+  }
+
+  // Nobody moves into a ghost that was beside them.
+  claim every ghost in crowd {
+    if (old @spot.y - ghost.from.y).abs() < body_height
+        and (old @spot.x - ghost.from.x).abs() >= body_width {
+      @spot.x == old @spot.x or (@spot.x - ghost.to.x).abs() >= body_width
+    }
+  }
+
   @take_off()
-  x = x_after_run(@spot, @run.dx)
-  support = stair.floor_under(x)
+  x = x_after_run(@spot, @run.dx, crowd)
+  support = highest_support(Spot { ..@spot, x }, crowd)
   y = @spot.y + @rise_speed
   @spot = Spot { x, y: max(y, support) }
-  if y <= support { @land() } else { @fly() }
+  if y <= support { @land(is_on_head: support > stair.floor_under(x)) } else { @fly() }
 }
 
-fn x_after_run(spot: Spot, dx: Int) -> Int {
-  ahead = Spot { ..spot, x: spot.x + dx }
-  if ahead.is_in_open() { ahead.x } else { spot.x }
+fn are_in_line(x: Int, other_x: Int) -> Bool { (x - other_x).abs() < body_width }
+
+// A ghost that already overlaps the climber doesn't block, since every lap starts from one spot.
+fn is_beside(spot: Spot, ghost: Spot) -> Bool {
+  spot.y < ghost.head() and ghost.y < spot.head() and not are_in_line(spot.x, ghost.x)
+}
+
+fn can_move_to(spot: Spot, x: Int, crowd: [Motion]) -> Bool {
+  Spot { ..spot, x }.is_in_open()
+    and not crowd.any(ghost => is_beside(spot, ghost.from) and are_in_line(x, ghost.to.x))
+}
+
+// The climber runs if there's room, or else stands, or else is shoved. With no room even for that,
+// the climber stays put and the ghost passes through.
+fn x_after_run(spot: Spot, dx: Int, crowd: [Motion]) -> Int {
+  for shift in [dx, 0, stride, -stride] {
+    if can_move_to(spot, spot.x + shift, crowd) { return spot.x + shift }
+  }
+
+  spot.x
+}
+
+// The height of the step under the feet, or of the highest head that was under them. A head lifts
+// whoever is on it, but doesn't carry them sideways, or one ghost could be ridden for a whole lap.
+fn highest_support(feet: Spot, crowd: [Motion]) -> Int {
+  var support = stair.floor_under(feet.x)
+  for ghost in crowd {
+    if feet.y >= ghost.from.head() and are_in_line(feet.x, ghost.to.x) {
+      support = max(support, ghost.to.head())
+    }
+  }
+
+  support
 }
 
 fn Climber.take_off(edit self) {
@@ -64,7 +111,9 @@ fn Climber.take_off(edit self) {
   }
 }
 
-fn Climber.land(edit self) {
+fn Climber.land(edit self, is_on_head: Bool) {
+  // A head is narrow, and a player couldn't stop in time.
+  if is_on_head and @footing_ticks == 0 { @run = :still }
   @rise_speed = 0
   @footing_ticks = grace_ticks
 }

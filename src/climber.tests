@@ -1,9 +1,9 @@
 // Makes a move, and returns where the climber is after each of the next ticks.
-fn Climber.play(edit self, move: Move, ticks: Size) -> List<Spot> {
+fn Climber.play(edit self, move: Move, ticks: Size, crowd: [Motion] = []) -> List<Spot> {
   @steer(move)
   var spots = List<Spot>()
   for _ in 0..ticks {
-    @advance()
+    @advance(crowd)
     spots.push(@spot)
   }
 
@@ -51,4 +51,76 @@ test "a jump works just after running off an edge, and not later" {
   _ = climber.play(:left, ticks)
   _ = climber.play(:jump, 1)
   expect (climber.spot.y > 16) == jumps
+}
+
+fn standing_at(x: Int, y: Int) -> Motion { Motion { from: Spot { x, y }, to: Spot { x, y } } }
+
+fn walking(from_x: Int, to_x: Int) -> Motion {
+  Motion { from: Spot { x: from_x, y: 0 }, to: Spot { x: to_x, y: 0 } }
+}
+
+test "a ghost blocks the way from either side" {
+  var climber = Climber.new()
+  _ = climber.play(:right, 20, [standing_at(40, 0)])
+  expect climber.spot == Spot { x: 16, y: 0 }
+
+  climber = Climber { spot: Spot { x: 48, y: 0 } }
+  _ = climber.play(:left, 20, [standing_at(8, 0)])
+  expect climber.spot == Spot { x: 32, y: 0 }
+}
+
+test "a ghost that's overhead doesn't block the way" {
+  var climber = Climber.new()
+  _ = climber.play(:right, 20, [standing_at(40, body_height)])
+  expect climber.spot == Spot { x: 48, y: 0 }
+}
+
+test "running at a ghost and jumping ends on its head, until the next run" {
+  crowd = [standing_at(24, 0)]
+  var climber = Climber.new()
+  climber.steer(:right)
+  _ = climber.play(:jump, 40, crowd)
+  expect climber.spot == Spot { x: 40, y: body_height }
+  _ = climber.play(:left, 30, crowd)
+  expect climber.spot == stair.start
+}
+
+test "a climber who's inside a ghost can walk out of it, or jump onto it" {
+  (move, end) = each((Move.right, Spot { x: 48, y: 0 }), (Move.jump, Spot { x: 0, y: body_height }))
+  var climber = Climber.new()
+  _ = climber.play(move, 30, [standing_at(0, 0)])
+  expect climber.spot == end
+}
+
+test "a jumping ghost lifts its rider, who can jump again from the top" {
+  var jumper = Climber.new(), rider = Climber { spot: Spot { x: 0, y: body_height } }
+  jumper.steer(:jump)
+  for _ in 0..9 {
+    from = jumper.spot
+    jumper.advance([])
+    rider.advance([Motion { from, to: jumper.spot }])
+    expect rider.spot.y == jumper.spot.head()
+  }
+
+  expect rider.play(:jump, 20).map(spot => spot.y).max() == 2 * jump_height + body_height
+}
+
+test "a ghost walks out from under its rider" {
+  var rider = Climber { spot: Spot { x: 0, y: body_height } }
+  for x in 0..80 by stride { rider.advance([walking(x, x + stride)]) }
+  expect rider.spot == stair.start
+}
+
+test "a ghost shoves the climber, and passes through one who's against a step" {
+  var climber = Climber { spot: Spot { x: 24, y: 0 } }
+  for x in 0..48 by stride {
+    climber.advance([walking(x, x + stride)])
+    expect climber.spot == Spot { x: min(x + stride + body_width, 48), y: 0 }
+  }
+}
+
+test "a ghost that comes the other way shoves a runner back" {
+  var climber = Climber { spot: Spot { x: 20, y: 0 } }
+  _ = climber.play(:right, 1, [walking(44, 40)])
+  expect climber.spot == Spot { x: 16, y: 0 }
 }

@@ -33,7 +33,7 @@ pub fn Game.steer(edit self, move: Move) {
 
 pub fn Game.advance(edit self) {
   if @phase is not :climbing { return }
-  @climber.advance()
+  @climber.advance(@ghosts.map(ghost => ghost.motion_after(@tick())))
   @trail.push(@climber.spot)
   if @climber.spot.is_at_door() {
     @begin_next_lap()

@@ -49,3 +49,15 @@ test "reaching the top on the very last tick counts" {
   game.hop_to_top(spare_ticks + lateness)
   expect game.phase == phase
 }
+
+test "the climber can stand on the ghost of an earlier lap" {
+  var game = Game.new()
+  game.hop_to_top(waiting_ticks: 60)
+  game.steer(:jump)
+  for _ in 0..60 { game.advance() }
+  expect game.climber.spot == Spot { x: 0, y: stair.body_height }
+
+  // The ghost jumps on its next tick, and the climber rises with it at once.
+  game.advance()
+  expect game.climber.spot.y == stair.body_height + 9
+}

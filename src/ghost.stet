@@ -3,6 +3,9 @@ import ./stair { Spot }
 
 pub type Ghost { pub readonly path: List<Spot> } where not path.is_empty()
 
+// Where a ghost was before a tick, and where it is after it.
+pub data Motion { from: Spot, to: Spot }
+
 // `path` has the climber's spot on each tick of the lap, from tick 0.
 pub fn Ghost.new(take path: List<Spot>) -> Ghost {
   require not path.is_empty()
@@ -17,6 +20,10 @@ pub fn Ghost.at(self, tick: Size) -> Spot {
   claim result == @path[tick % @path.size]
 
   @path[tick % @path.size]
+}
+
+pub fn Ghost.motion_after(self, tick: Size) -> Motion {
+  Motion { from: @at(tick), to: @at(tick + 1) }
 }
 
 test "a ghost goes round and round" {

@@ -28,7 +28,7 @@ pub fn draw_lap(edit frame: Frame, game: Game) {
   draw_body(edit picture, spot, climber_color)
 
   // This picks the climber out of the crowd, even without colors.
-  picture.mark(to_pixels(spot.x) + 1, to_pixels(spot.y + stair.body_height) + 1, "▾", climber_color)
+  picture.mark(to_pixels(spot.x) + 1, to_pixels(spot.head()) + 1, "▾", climber_color)
   picture.show(edit frame)
 }
 
@@ -45,7 +45,7 @@ fn backdrop(frame: Frame, followed: Spot) -> Picture {
     (to_pixels(followed.x) - frame.columns / 2).clamp(0, -spare)
   }
 
-  head = to_pixels(followed.y + stair.body_height)
+  head = to_pixels(followed.head())
   bottom = max(-ground_depth, head + min(headroom, frame.rows) - 2 * frame.rows)
 
   // Scrolling by whole cells keeps still things from shimmering.

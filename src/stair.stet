@@ -32,6 +32,8 @@ pub fn floor_under(x: Int) -> Int { height_at(x + body_width - 1) }
 // Whether a body is between the two ends of the stair, and not inside a step.
 pub fn Spot.is_in_open(self) -> Bool { 0 <= @x <= last_x and @y >= floor_under(@x) }
 
+pub fn Spot.head(self) -> Int { @y + body_height }
+
 pub fn Spot.is_at_door(self) -> Bool { @x == last_x and @y < floor_under(last_x) + door_height }
 
 test "a body stands on the highest step that's under it" {
