@@ -1,6 +1,8 @@
-// The laps, the timer and the ghosts that the laps leave behind.
+// The laps, their lamps, the timer and the ghosts that the laps leave behind.
+import random { Rng }
 import ./climber { Climber, Move }
 import ./ghost { Ghost }
+import ./lamp { Lamp }
 import ./stair { Spot }
 
 pub const ticks_per_second = 20
@@ -18,9 +20,18 @@ pub type Game {
   pub readonly ghosts: List<Ghost> = [],
   // Where the climber has been on each tick of this lap.
   pub readonly trail: List<Spot> = [stair.start],
+  pub readonly lamp: Lamp,
+  // The tick on which this lap's lamp was taken, which opens the door.
+  pub readonly taken_at: Size? = none,
+  rng: Rng,
 }
 
-pub fn Game.new() -> Game { Game {} }
+// The seed decides where the lamps hang, among the places that the rules allow.
+pub fn Game.new(seed: Int) -> Game {
+  var rng = random.new(seed)
+  first_lamp = lamp.first(edit rng)
+  Game { lamp: first_lamp, rng }
+}
 
 // How many ticks of this lap have passed.
 pub fn Game.tick(self) -> Size { @trail.size - 1 }
@@ -35,15 +46,18 @@ pub fn Game.advance(edit self) {
   if @phase is not :climbing { return }
   @climber.advance(@ghosts.map(ghost => ghost.motion_after(@tick())))
   @trail.push(@climber.spot)
-  if @climber.spot.is_at_door() {
-    @begin_next_lap()
+  if @taken_at is none and @lamp.is_touched_from(@climber.spot) { @taken_at = @tick() }
+  if @taken_at is some(taken_at) and @climber.spot.is_at_door() {
+    @begin_next_lap(taken_at)
   } else if @tick() == lap_ticks {
     @phase = :over
   }
 }
 
-fn Game.begin_next_lap(edit self) {
+fn Game.begin_next_lap(edit self, taken_at: Size) {
   @ghosts.push(Ghost.new(@trail))
+  @lamp = @lamp.next(@ghosts, taken_at, edit @rng)
+  @taken_at = none
   @trail = [stair.start]
   @climber = Climber.new()
   @phase = :ready

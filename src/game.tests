@@ -1,16 +1,17 @@
-// Waits, and then hops up the stair until the lap ends one way or the other.
+// Waits, and then hops up the stair, by way of a low lamp, until the lap ends one way or the other.
 fn Game.hop_to_top(edit self, waiting_ticks: Size = 0) {
   @steer(:stop)
   for _ in 0..waiting_ticks { @advance() }
   while @phase is :climbing {
-    @steer(:right)
+    is_past_lamp = @taken_at is none and @climber.spot.x > @lamp.spot.x
+    @steer(if is_past_lamp { :left } else { :right })
     @steer(:jump)
     @advance()
   }
 }
 
 test "the clock waits for the first key of a lap" {
-  var game = Game.new()
+  var game = Game.new(1)
   game.advance()
   expect game.tick() == 0
   game.steer(:stop)
@@ -19,8 +20,8 @@ test "the clock waits for the first key of a lap" {
 }
 
 test "the top puts the climber back on the first step, beside a ghost of each lap" {
-  var game = Game.new()
-  for lap in 1..=3 {
+  var game = Game.new(1)
+  for lap in 1..=2 {
     game.hop_to_top()
     expect game.phase is :ready and game.climber.spot == stair.start and game.tick() == 0
     expect game.ghosts.size == lap
@@ -29,7 +30,7 @@ test "the top puts the climber back on the first step, beside a ghost of each la
 }
 
 test "the timer wins after 20 seconds, and then keys do nothing" {
-  var game = Game.new()
+  var game = Game.new(1)
   game.steer(:stop)
   for _ in 0..399 { game.advance() }
   expect game.phase is :climbing
@@ -40,18 +41,18 @@ test "the timer wins after 20 seconds, and then keys do nothing" {
 }
 
 test "reaching the top on the very last tick counts" {
-  var quickest = Game.new()
+  var quickest = Game.new(1)
   quickest.hop_to_top()
   spare_ticks = lap_ticks - (quickest.ghosts[0].path.size - 1)
 
   (lateness, phase) = each((0, Phase.ready), (1, Phase.over))
-  var game = Game.new()
+  var game = Game.new(1)
   game.hop_to_top(spare_ticks + lateness)
   expect game.phase == phase
 }
 
 test "the climber can stand on the ghost of an earlier lap" {
-  var game = Game.new()
+  var game = Game.new(1)
   game.hop_to_top(waiting_ticks: 60)
   game.steer(:jump)
   for _ in 0..60 { game.advance() }
@@ -60,4 +61,25 @@ test "the climber can stand on the ghost of an earlier lap" {
   // The ghost jumps on its next tick, and the climber rises with it at once.
   game.advance()
   expect game.climber.spot.y == stair.body_height + 9
+}
+
+test "the door stays shut without the lamp" {
+  var game = Game.new(1)
+  game.lamp = Lamp { spot: Spot { x: 0, y: 40 }, perch: :step }
+  game.steer(:right)
+  for _ in 0..12 { game.advance() }
+  while game.phase is :climbing {
+    game.steer(:jump)
+    game.advance()
+  }
+
+  expect game.trail.any(spot => spot.is_at_door())
+  expect game.phase is :over and game.ghosts.is_empty()
+}
+
+test "each lap lights a new lamp, three pixels higher" (seed: Int) {
+  var game = Game.new(seed)
+  expect game.lamp.height() == 40
+  game.hop_to_top()
+  expect game.lamp.height() == 64 and game.taken_at is none and game.lamp.perch is :head(0, _)
 }

@@ -10,7 +10,11 @@ import ./game { Game }
 import ./view
 
 // Climb an endless stair on the heads of your earlier laps.
-data Options is cli.Cli {}
+data Options {
+  seed: Int?,  // choose the same lamps whenever the laps are the same
+}
+
+Options is cli.Cli { seed as "--seed N" }
 
 // How long the program has to finish after a signal such as SIGTERM.
 const time_to_stop = 5s
@@ -30,8 +34,8 @@ fn run_on_screen(edit game: Game) -> ui.Ending {
 }
 
 fn main() -> u8 {
-  _ = cli.read<Options>("stair") catch e { return cli.report(e) }
-  var game = Game.new()
+  options = cli.read<Options>("stair") catch e { return cli.report(e) }
+  var game = Game.new(options.seed else Random.below(1_000_000_000))
   ending = run_on_screen(edit game) catch e {
     return io.report(1, "stair: can't use the terminal: {e}")
   }

@@ -6,10 +6,15 @@ import ./stair { Spot, pixel }
 
 const climber_color = Color.numbered(231)
 
-const door_color = Color.numbered(78)
+const lamp_color = Color.numbered(220)
+const glow_color = Color.numbered(136)
+const open_color = Color.numbered(84)
+const shut_color = Color.numbered(95)
 const ghost_colors: List<u8> = [74, 169, 72, 140, 173, 37, 167, 69, 107, 133]
 
 const doorway: List<Text> = [".###.", "#...#", "#...#", "#...#", "#...#", "#...#", "#...#"]
+const shut_door: List<Text> = [".###.", "#.#.#", "#.#.#", "#####", "#.#.#", "#.#.#", "#.#.#"]
+const lantern: List<Text> = [".#.", "###"]
 const standing: List<Text> = [".#.", "###", ".#.", "#.#"]
 const striding: List<Text> = [".#.", "###", ".#.", ".#."]
 
@@ -20,12 +25,15 @@ const headroom = 14
 pub fn draw_lap(edit frame: Frame, game: Game) {
   spot = game.climber.spot
   var picture = backdrop(frame, spot)
-  draw_doors(edit picture)
+  draw_doors(edit picture, is_open: game.taken_at is not none)
   for index, ghost in game.ghosts {
     draw_body(edit picture, ghost.at(game.tick()), ghost_color(index))
   }
 
-  draw_body(edit picture, spot, climber_color)
+  if game.taken_at is none { draw_lamp(edit picture, game.lamp.spot, game.tick()) }
+
+  // The climber shines with the lamp, once it's taken.
+  draw_body(edit picture, spot, if game.taken_at is none { climber_color } else { lamp_color })
 
   // This picks the climber out of the crowd, even without colors.
   picture.mark(to_pixels(spot.x) + 1, to_pixels(spot.head()) + 1, "▾", climber_color)
@@ -84,11 +92,24 @@ fn draw_stair(edit picture: Picture) {
   }
 }
 
-// The two doorways look alike, because they're the two sides of one door.
-fn draw_doors(edit picture: Picture) {
+// The doorway on the first step is the far side of the door at the top.
+fn draw_doors(edit picture: Picture, is_open: Bool) {
   top = to_pixels(stair.floor_under(stair.last_x))
-  picture.sprite(-1, 0, doorway, door_color)
-  picture.sprite(to_pixels(stair.last_x) - 1, top, doorway, door_color)
+  picture.sprite(-1, 0, doorway, :numbered(60))
+  (shape, color) = if is_open { (doorway, open_color) } else { (shut_door, shut_color) }
+  picture.sprite(to_pixels(stair.last_x) - 1, top, shape, color)
+}
+
+// A lamp that's too high to see is shown by an arrow at the top of the screen.
+fn draw_lamp(edit picture: Picture, spot: Spot, tick: Size) {
+  (x, y) = (to_pixels(spot.x), to_pixels(spot.y))
+  for chain in y + 3..picture.top() { picture.mark(x + 1, chain, "┊", :numbered(240)) }
+  picture.sprite(x, y, lantern, lamp_color)
+  spread = 2 + tick / 6 % 2
+  picture.mark(x + 1 - spread, y, "(", glow_color)
+  picture.mark(x + 1 + spread, y, ")", glow_color)
+
+  if y >= picture.top() { picture.mark(x + 1, picture.top() - 1, "▲", lamp_color) }
 }
 
 fn draw_body(edit picture: Picture, spot: Spot, color: Color) {

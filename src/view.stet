@@ -61,7 +61,8 @@ fn seconds(ticks: Size) -> Text {
 fn advice(game: Game) -> Text {
   match game.phase {
     :ready => "The clock starts when you move."
-    :climbing => "Get to the door at the top."
+    :climbing if game.taken_at is none => "Jump for the lamp."
+    :climbing => "The door at the top is open!"
     :over => "The timer wins."
   }
 }

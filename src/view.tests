@@ -4,7 +4,7 @@ import ./stair { Spot }
 type Player { game: Game, session: ui.Session }
 
 fn Player.new(size: (Int, Int) = (80, 24)) -> Player {
-  Player { game: Game.new(), session: ui.Session.new(size) }
+  Player { game: Game.new(1), session: ui.Session.new(size) }
 }
 
 fn Player.screen(edit self) -> Text {

@@ -1,0 +1,83 @@
+// Where each lap's lamp hangs.
+import random { Rng }
+import ./climber { jump_height }
+import ./ghost { Ghost }
+import ./stair { Spot, body_height, body_width, pixel }
+
+// The first lamp is just over a standing climber's head, and each later one is `rise` higher.
+pub const first_height = 5 * pixel
+pub const rise = 3 * pixel
+
+// A lamp is as wide as a body, and this tall.
+const lamp_height = 2 * pixel
+
+// What a lamp is within one jump of: the step below it, or a ghost's head on one tick.
+pub type Perch = step | head(ghost: Size, tick: Size)
+
+// `spot` is the lamp's lower left corner.
+pub data Lamp { spot: Spot, perch: Perch }
+
+// How far above the stairs it hangs.
+pub fn Lamp.height(self) -> Int { @spot.y - stair.floor_under(@spot.x) }
+
+pub fn Lamp.is_touched_from(self, body: Spot) -> Bool {
+  (body.x - @spot.x).abs() < body_width
+    and body.y <= @spot.y + lamp_height
+    and @spot.y <= body.head()
+}
+
+// The spec's rule. The jump is measured from the perch to the feet, so there's a body to spare.
+pub spec fn is_within_one_jump(lamp: Lamp, ghosts: [Ghost]) -> Bool {
+  match lamp.perch {
+    :step => 0 <= lamp.spot.x <= stair.last_x
+      and 0 <= lamp.spot.y - stair.floor_under(lamp.spot.x) <= jump_height
+    :head(ghost, tick) => ghost < ghosts.size
+      and tick < ghosts[ghost].path.size
+      and lamp.spot.x == ghosts[ghost].path[tick].x
+      and (lamp.spot.y - (ghosts[ghost].path[tick].y + body_height)).abs() <= jump_height
+  }
+}
+
+// The first lamp is over the middle of a step that's well away from both doors.
+pub fn first(edit rng: Rng) -> Lamp {
+  claim is_within_one_jump(result, []) and result.perch is :step
+  claim result.height() == first_height
+
+  x = rng.between(2, stair.step_count - 3) * stair.step_width + (stair.step_width - body_width) / 2
+  Lamp { spot: spot_above(x, first_height), perch: :step }
+}
+
+// The lamp that follows this one, which the newest ghost took on the tick `taken_at`.
+pub fn Lamp.next(self, ghosts: [Ghost], taken_at: Size, edit rng: Rng) -> Lamp {
+  proved require not ghosts.is_empty() and taken_at < ghosts[ghosts.size - 1].path.size
+  proved require @is_touched_from(ghosts[ghosts.size - 1].path[taken_at])
+  claim is_within_one_jump(result, ghosts)
+  claim result.height() == @height() + rise
+
+  height = @height() + rise
+  if rng.choice(choices(ghosts, height)) is some(chosen) { return chosen }
+
+  // The head that touched the last lamp is always high enough for the next one.
+  newest = ghosts.size - 1
+  Lamp { spot: spot_above(ghosts[newest].path[taken_at].x, height), perch: :head(newest, taken_at) }
+}
+
+fn spot_above(x: Int, height: Int) -> Spot { Spot { x, y: stair.floor_under(x) + height } }
+
+// One lamp for each tick on which a head is within a jump of this height, so that a place where a
+// ghost lingers is the likeliest. The first step is left out, since every ghost dawdles there.
+fn choices(ghosts: [Ghost], height: Int) -> List<Lamp> {
+  claim every lamp in result { is_within_one_jump(lamp, ghosts) and lamp.height() == height }
+
+  var lamps = List<Lamp>()
+  for index, ghost in ghosts {
+    for tick, body in ghost.path {
+      spot = spot_above(body.x, height)
+      if body.x >= stair.step_width and (spot.y - body.head()).abs() <= jump_height {
+        lamps.push(Lamp { spot, perch: :head(index, tick) })
+      }
+    }
+  }
+
+  lamps
+}
