@@ -1,3 +1,5 @@
+import ./bot
+
 // Waits, and then hops up the stair, by way of a low lamp, until the lap ends one way or the other.
 fn Game.hop_to_top(edit self, waiting_ticks: Size = 0) {
   @steer(:stop)
@@ -82,4 +84,64 @@ test "each lap lights a new lamp, three pixels higher" (seed: Int) {
   expect game.lamp.height() == 40
   game.hop_to_top()
   expect game.lamp.height() == 64 and game.taken_at is none and game.lamp.perch is :head(0, _)
+}
+
+// What a spectator has seen of a game. It judges the spec's rules with numbers of its own.
+type Spectator { laps: List<List<Spot>> = [], lap: List<Spot> = [Spot { x: 0, y: 0 }] }
+
+// Plays one tick, and checks that each ghost is where the climber was seen on that tick.
+fn Spectator.watch_tick(edit self, edit game: Game) {
+  if game.phase is not :climbing { return }
+  lamp_before = game.lamp.spot
+  game.advance()
+  if game.phase is :ready {
+    // The climber is gone from the door before anyone sees it there.
+    door = game.ghosts[@laps.size].at(@lap.size)
+    expect door.x == 552 and door.x - @lap[@lap.size - 1].x <= 4
+    @laps.push(@lap + [door])
+    @lap = [Spot { x: 0, y: 0 }]
+    @check_new_lamp(lamp_before, game.lamp.spot)
+  } else {
+    @lap.push(game.climber.spot)
+  }
+
+  tick = @lap.size - 1
+  expect game.ghosts.map(ghost => ghost.at(game.tick())) == @laps.map(lap => lap[tick % lap.size])
+  expect game.climber.spot.y >= (game.climber.spot.x + 23) / 72 * 16
+}
+
+fn Spectator.check_new_lamp(self, last: Spot, new: Spot) {
+  expect new.y - (new.x + 23) / 72 * 16 > last.y - (last.x + 23) / 72 * 16
+  expect @laps.any(lap => lap.any(body => body.x == new.x and (new.y - body.y - 32).abs() <= 45))
+}
+
+test "ten laps can be won, and the ghosts and lamps follow the rules throughout" {
+  var game = Game.new(each(1, 2, 3)), spectator = Spectator {}
+  for lap in 1..=10 {
+    for moves in bot.plan_lap(game) else panic("the bot can't win lap {lap}") {
+      for move in moves { game.steer(move) }
+      for _ in 0..bot.ticks_per_turn { spectator.watch_tick(edit game) }
+    }
+
+    expect game.ghosts.size == lap
+  }
+}
+
+test "no keys can disturb a ghost" (keys: List<(Move, u8)>) {
+  var game = Game.new(1)
+  game.hop_to_top(waiting_ticks: 10)
+  game.hop_to_top(waiting_ticks: 30)
+  var spectator = Spectator { laps: game.ghosts.map(ghost => ghost.path) }
+  expect spectator.laps.size == 2
+  for (move, ticks) in keys {
+    game.steer(move)
+    for _ in 0..ticks % 32 { spectator.watch_tick(edit game) }
+  }
+}
+
+test "the fifth lamp is out of reach without the ghosts" {
+  var game = Game.new(1)
+  for _ in 0..4 { expect bot.play_lap(edit game) }
+  game.ghosts = []
+  expect bot.plan_lap(game) is none
 }
