@@ -21,4 +21,4 @@
 - Reaching the door on the timer's last tick counts.
 - The first lamp is 5 pixels above its step, and each later one is 3 more. A body is 4 pixels tall, and a jump lifts it by about 5½.
 - "Within one jump" means straight above or below the step or the head, by no more than a jump lifts the feet.
-- Each later lamp goes over a head, at random among the ticks on which one is high enough. It's over the first step only if nowhere else will do.
+- Each later lamp goes over a ghost that's past the first step, is high enough, and hasn't moved sideways for eight ticks, at random among all such ticks. If there's none, it goes over the place where the last lamp was taken.

@@ -11,6 +11,9 @@ pub const rise = 3 * pixel
 // A lamp is as wide as a body, and this tall.
 const lamp_height = 2 * pixel
 
+// A ghost is steady once it has neither run nor been shoved for this long.
+const steady_ticks = 8
+
 // What a lamp is within one jump of: the step below it, or a ghost's head on one tick.
 pub type Perch = step | head(ghost: Size, tick: Size)
 
@@ -64,8 +67,9 @@ pub fn Lamp.next(self, ghosts: [Ghost], taken_at: Size, edit rng: Rng) -> Lamp {
 
 fn spot_above(x: Int, height: Int) -> Spot { Spot { x, y: stair.floor_under(x) + height } }
 
-// One lamp for each tick on which a head is within a jump of this height, so that a place where a
-// ghost lingers is the likeliest. The first step is left out, since every ghost dawdles there.
+// One lamp for each tick on which a steady head is within a jump of this height. So the player
+// picks the likely places, by jumping on the spot. The first step is left out, since every ghost
+// dawdles there.
 fn choices(ghosts: [Ghost], height: Int) -> List<Lamp> {
   claim every lamp in result { is_within_one_jump(lamp, ghosts) and lamp.height() == height }
 
@@ -73,11 +77,17 @@ fn choices(ghosts: [Ghost], height: Int) -> List<Lamp> {
   for index, ghost in ghosts {
     for tick, body in ghost.path {
       spot = spot_above(body.x, height)
-      if body.x >= stair.step_width and (spot.y - body.head()).abs() <= jump_height {
+      is_in_reach = (spot.y - body.head()).abs() <= jump_height
+      if is_in_reach and body.x >= stair.step_width and is_steady(ghost, tick) {
         lamps.push(Lamp { spot, perch: :head(index, tick) })
       }
     }
   }
 
   lamps
+}
+
+fn is_steady(ghost: Ghost, tick: Size) -> Bool {
+  tick >= steady_ticks
+    and ghost.path[tick - steady_ticks..tick].all(body => body.x == ghost.path[tick].x)
 }

@@ -32,11 +32,17 @@ test "a real jump touches a lamp that's as high as the rule allows" {
   expect lamp_at(0, jump_height).is_touched_from(Spot { x: 0, y: highest })
 }
 
-test "the next lamp goes over any head that's high enough, of any ghost, and over no other" {
+// A ghost that stays at each spot for this many ticks.
+fn lingering(ticks: Size, spots: [(Int, Int)]) -> Ghost {
+  Ghost.new(spots.flat_map(((x, y)) => List.filled(ticks, Spot { x, y })))
+}
+
+test "the next lamp goes over any steady head that's high enough, and over no other" {
   // The next lamp is 124 above the stairs, so feet have to be 47 above them.
   ghosts = [
-    Ghost.new([Spot { x: 0, y: 47 }, Spot { x: 80, y: 16 + 46 }, Spot { x: 160, y: 32 + 47 }]),
-    Ghost.new([stair.start, Spot { x: 240, y: 48 + 70 }]),
+    lingering(9, [(0, 47), (80, 16 + 46), (160, 32 + 47)]),
+    lingering(8, [(300, 64 + 47), (304, 64 + 47)]),
+    lingering(9, [(240, 48 + 70)]),
   ]
 
   var seen = Set<(Int, Int)>(), rng = random.new(1)
@@ -48,8 +54,8 @@ test "the next lamp goes over any head that's high enough, of any ghost, and ove
   expect seen == Set.of([(160, 32 + 124), (240, 48 + 124)])
 }
 
-test "a lamp goes over the first step if no head is high enough anywhere else" {
-  ghosts = [Ghost.new([stair.start, Spot { x: 8, y: 70 }, Spot { x: 80, y: 16 }])]
+test "if there's no such head, it goes over the place where the last lamp was taken" {
+  ghosts = [lingering(1, [(0, 0), (8, 70), (80, 16)])]
   var rng = random.new(1)
   expect lamp_at(0, 100).next(ghosts, 1, edit rng)
     == Lamp { spot: Spot { x: 8, y: 124 }, perch: :head(0, 1) }
