@@ -13,6 +13,9 @@ pub const lap_ticks = 20 * ticks_per_second
 // A lap is `ready` until its first key, which gives the player time to plan it.
 pub type Phase = ready | climbing | over
 
+// A lamp of an earlier lap, and the tick on which that lap took it.
+pub data Trophy { spot: Spot, taken_at: Size }
+
 pub type Game {
   pub readonly phase: Phase = :ready,
   pub readonly climber: Climber = Climber.new(),
@@ -23,6 +26,9 @@ pub type Game {
   pub readonly lamp: Lamp,
   // The tick on which this lap's lamp was taken, which opens the door.
   pub readonly taken_at: Size? = none,
+  pub readonly trophies: List<Trophy> = [],
+  // How far the procession has got, once the game is over.
+  pub readonly replay_tick: Size = 0,
   rng: Rng,
 }
 
@@ -42,8 +48,23 @@ pub fn Game.steer(edit self, move: Move) {
   @climber.steer(move)
 }
 
+// Where every lap is in the final replay, oldest first, and ending with the one that the timer
+// beat.
+pub fn Game.procession(self) -> List<Spot> {
+  require @phase is :over
+
+  @ghosts.map(ghost => ghost.at(@replay_tick)) + [@trail[@replay_tick]]
+}
+
 pub fn Game.advance(edit self) {
-  if @phase is not :climbing { return }
+  match @phase {
+    :ready => {}
+    :climbing => @climb()
+    :over => @replay_tick = (@replay_tick + 1) % @trail.size
+  }
+}
+
+fn Game.climb(edit self) {
   @climber.advance(@ghosts.map(ghost => ghost.motion_after(@tick())))
   @trail.push(@climber.spot)
   if @taken_at is none and @lamp.is_touched_from(@climber.spot) { @taken_at = @tick() }
@@ -56,6 +77,7 @@ pub fn Game.advance(edit self) {
 
 fn Game.begin_next_lap(edit self, taken_at: Size) {
   @ghosts.push(Ghost.new(@trail))
+  @trophies.push(Trophy { spot: @lamp.spot, taken_at })
   @lamp = @lamp.next(@ghosts, taken_at, edit @rng)
   @taken_at = none
   @trail = [stair.start]

@@ -145,3 +145,23 @@ test "the fifth lamp is out of reach without the ghosts" {
   game.ghosts = []
   expect bot.plan_lap(game) is none
 }
+
+test "the procession replays every lap together, the lost one too, and then begins again" {
+  var game = Game.new(1)
+  for _ in 0..3 { expect bot.play_lap(edit game) }
+  game.steer(:right)
+  var lost_lap: List<Spot> = [game.climber.spot]
+  while game.phase is :climbing {
+    game.advance()
+    lost_lap.push(game.climber.spot)
+  }
+
+  laps = game.ghosts.map(ghost => ghost.path) + [lost_lap]
+  for _ in 0..2 {
+    for tick in 0..=400 {
+      expect game.procession() == laps.map(lap => lap[tick % lap.size])
+      game.steer(:jump)
+      game.advance()
+    }
+  }
+}

@@ -8,6 +8,7 @@ const climber_color = Color.numbered(231)
 
 const lamp_color = Color.numbered(220)
 const glow_color = Color.numbered(136)
+const unlit_color = Color.numbered(240)
 const open_color = Color.numbered(84)
 const shut_color = Color.numbered(95)
 const ghost_colors: List<u8> = [74, 169, 72, 140, 173, 37, 167, 69, 107, 133]
@@ -22,7 +23,11 @@ const striding: List<Text> = [".#.", "###", ".#.", ".#."]
 const ground_depth = 2
 const headroom = 14
 
-pub fn draw_lap(edit frame: Frame, game: Game) {
+pub fn draw(edit frame: Frame, game: Game) {
+  if game.phase is :over { draw_procession(edit frame, game) } else { draw_lap(edit frame, game) }
+}
+
+fn draw_lap(edit frame: Frame, game: Game) {
   spot = game.climber.spot
   var picture = backdrop(frame, spot)
   draw_doors(edit picture, is_open: game.taken_at is not none)
@@ -38,6 +43,32 @@ pub fn draw_lap(edit frame: Frame, game: Game) {
   // This picks the climber out of the crowd, even without colors.
   picture.mark(to_pixels(spot.x) + 1, to_pixels(spot.head()) + 1, "▾", climber_color)
   picture.show(edit frame)
+}
+
+// Each lamp lights up again as its own lap reaches it.
+fn draw_procession(edit frame: Frame, game: Game) {
+  walkers = game.procession()
+  var picture = backdrop(frame, walkers.max_by(spot => spot.y) else panic("there's always one lap"))
+  draw_doors(edit picture, is_open: true)
+  for trophy in game.trophies {
+    draw_replayed_lamp(edit picture, trophy.spot, trophy.taken_at, game.replay_tick)
+  }
+
+  draw_replayed_lamp(edit picture, game.lamp.spot, game.taken_at, game.replay_tick)
+  for index, spot in walkers {
+    color = if index < game.ghosts.size { ghost_color(index) } else { climber_color }
+    draw_body(edit picture, spot, color)
+  }
+
+  picture.show(edit frame)
+}
+
+fn draw_replayed_lamp(edit picture: Picture, spot: Spot, taken_at: Size?, tick: Size) {
+  if taken_at is some(taken) and tick >= taken {
+    draw_lamp(edit picture, spot, tick)
+  } else {
+    picture.sprite(to_pixels(spot.x), to_pixels(spot.y), lantern, unlit_color)
+  }
 }
 
 pub fn ghost_color(index: Size) -> Color { :numbered(ghost_colors[index % ghost_colors.size]) }

@@ -1,6 +1,7 @@
 // What the screen shows, and what each key does.
 import extra/term_ui as ui
 import extra/tui { Key, Style }
+import ./app { App }
 import ./climber { Move }
 import ./game { Game, lap_ticks, ticks_per_second }
 import ./scene
@@ -20,18 +21,28 @@ const controls: List<(Key, Move)> = [
 ]
 
 // This runs again after every key or timer, so change the state only inside a handler.
-pub fn show(edit game: Game) {
+pub fn show(edit app: App) {
   for (key, move) in controls {
-    if ui.is_pressed(key) { game.steer(move) }
+    if ui.is_pressed(key) { app.game.steer(move) }
   }
 
+  // r is close to w, a, s and d, so it does nothing until the game is over.
+  is_over = app.game.phase is :over
+  if is_over and ui.is_pressed(:char('r')) { app.restart() }
   if ui.is_pressed(:char('q')) { ui.quit() }
-  if ui.every("tick", tick_length) { game.advance() }
+  if ui.every("tick", tick_length) { app.game.advance() }
 
-  show_timer(game)
-  ui.label(advice(game), align: :center)
-  ui.canvas((edit frame) => scene.draw_lap(edit frame, game))
-  ui.label("← → run   ↓ stop   Space jump   q quit", align: :center)
+  if is_over { show_score(app) } else { show_timer(app.game) }
+  ui.label(advice(app.game), align: :center)
+  ui.canvas((edit frame) => scene.draw(edit frame, app.game))
+  keys = if is_over { "r play again   q quit" } else { "← → run   ↓ stop   Space jump   q quit" }
+  ui.label(keys, style: Style { dim: true }, align: :center)
+}
+
+fn show_score(app: App) {
+  laps = app.game.ghosts.size.with_noun("lap", "laps")
+  score = "The timer wins. You finished {laps}, and your best is {app.best()}."
+  ui.label(score, style: Style { bold: true }, align: :center)
 }
 
 const timer_columns = 40
@@ -63,6 +74,6 @@ fn advice(game: Game) -> Text {
     :ready => "The clock starts when you move."
     :climbing if game.taken_at is none => "Jump for the lamp."
     :climbing => "The door at the top is open!"
-    :over => "The timer wins."
+    :over => "Here comes the whole procession."
   }
 }

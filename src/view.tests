@@ -1,14 +1,15 @@
 // A Session runs the view with no terminal.
+import ./bot
 import ./stair { Spot }
 
-type Player { game: Game, session: ui.Session }
+type Player { app: App, session: ui.Session }
 
 fn Player.new(size: (Int, Int) = (80, 24)) -> Player {
-  Player { game: Game.new(1), session: ui.Session.new(size) }
+  Player { app: App.new(1), session: ui.Session.new(size) }
 }
 
 fn Player.screen(edit self) -> Text {
-  frame = @session.render((edit provider) => with ui.View = edit provider { show(edit @game) })
+  frame = @session.render((edit provider) => with ui.View = edit provider { show(edit @app) })
   frame.text()
 }
 
@@ -28,9 +29,9 @@ test "the arrows and the letters both steer" {
   player.press(right, 5)
   player.press(left, 2)
   player.press(stop, 2)
-  expect player.game.climber.spot == Spot { x: 12, y: 0 }
+  expect player.app.game.climber.spot == Spot { x: 12, y: 0 }
   player.press(each(" ", "w", "\x1b[A"), 1)
-  expect player.game.climber.spot == Spot { x: 12, y: 9 }
+  expect player.app.game.climber.spot == Spot { x: 12, y: 9 }
 }
 
 test "the climber is drawn on the first step" {
@@ -45,4 +46,19 @@ test "the timer counts down from the first key" {
   expect player.screen().contains("Lap 1  20.0s")
   player.press("s", 30)
   expect player.screen().contains("Lap 1  18.5s")
+}
+
+test "when the timer wins, the procession moves, and r starts afresh but keeps the best score" {
+  var player = Player.new()
+  for _ in 0..2 { expect bot.play_lap(edit player.app.game) }
+  player.press("sr", 400)
+  first_frame = player.screen()
+  expect first_frame.contains("The timer wins. You finished 2 laps, and your best is 2.")
+  player.press("", 20)
+  expect player.screen() != first_frame
+
+  player.press("r", 0)
+  expect player.screen().contains("Lap 1  20.0s")
+  player.press("s", 400)
+  expect player.screen().contains("You finished 0 laps, and your best is 2.")
 }
