@@ -3,7 +3,7 @@
 // Positions are the world's, in pixels with y upward. Whatever is out of view is left out.
 import extra/tui { Color, Frame, Style }
 
-const sky = Color.numbered(233)
+pub const sky = Color.numbered(233)
 
 pub type Picture {
   columns: Size,
@@ -37,6 +37,14 @@ pub fn Picture.sprite(edit self, x: Int, y: Int, shape: [Text], color: Color) {
 // Puts one character in the cell that holds this pixel. It shows only against open sky.
 pub fn Picture.mark(edit self, x: Int, y: Int, symbol: Str, color: Color) {
   @marks[(x, (y - @bottom).floor_div(2))] = (symbol, color)
+}
+
+// Like `mark`, but it also covers any pixels that are already in its cell.
+pub fn Picture.badge(edit self, x: Int, y: Int, symbol: Str, color: Color) {
+  lower = y - (y - @bottom).floor_mod(2)
+  _ = @pixels.swap_remove((x, lower))
+  _ = @pixels.swap_remove((x, lower + 1))
+  @mark(x, y, symbol, color)
 }
 
 pub fn Picture.show(self, edit frame: Frame) {

@@ -1,7 +1,7 @@
 // What the stair and those on it look like.
-import extra/tui { Color, Frame }
+import extra/tui { Color, Frame, Style }
 import ./game { Game }
-import ./picture { Picture }
+import ./picture { Picture, sky }
 import ./stair { Spot, pixel }
 
 const climber_color = Color.numbered(231)
@@ -9,6 +9,7 @@ const climber_color = Color.numbered(231)
 const lamp_color = Color.numbered(220)
 const glow_color = Color.numbered(136)
 const unlit_color = Color.numbered(240)
+const shadow_color = Color.numbered(238)
 const open_color = Color.numbered(84)
 const shut_color = Color.numbered(95)
 const ghost_colors: List<u8> = [74, 169, 72, 140, 173, 37, 167, 69, 107, 133]
@@ -17,11 +18,18 @@ const doorway: List<Text> = [".###.", "#...#", "#...#", "#...#", "#...#", "#...#
 const shut_door: List<Text> = [".###.", "#.#.#", "#.#.#", "#####", "#.#.#", "#.#.#", "#.#.#"]
 const lantern: List<Text> = [".#.", "###"]
 const standing: List<Text> = [".#.", "###", ".#.", "#.#"]
-const striding: List<Text> = [".#.", "###", ".#.", ".#."]
+const striding: List<Text> = [".#.", "###", ".#.", ".##"]
 
-// How many pixels of stone show under the first step, and of sky over the body that's followed.
+const title: List<Text> = [
+  " T H E   C R O W D E D   E N D L E S S   S T A I R ",
+  "",
+  " The top leads back to the bottom, and every lap leaves a ghost. ",
+  " The lamps get higher, and only the ghosts' heads will get you there. ",
+  " So jump on the spot now and then: a later you will ride that jump. ",
+]
+
+// How many pixels of stone show under the first step.
 const ground_depth = 2
-const headroom = 14
 
 pub fn draw(edit frame: Frame, game: Game) {
   if game.phase is :over { draw_procession(edit frame, game) } else { draw_lap(edit frame, game) }
@@ -29,8 +37,9 @@ pub fn draw(edit frame: Frame, game: Game) {
 
 fn draw_lap(edit frame: Frame, game: Game) {
   spot = game.climber.spot
-  var picture = backdrop(frame, spot)
+  var picture = backdrop(frame, spot, headroom: 14)
   draw_doors(edit picture, is_open: game.taken_at is not none)
+  if game.taken_at is none { draw_hint(edit picture, game) }
   for index, ghost in game.ghosts {
     draw_body(edit picture, ghost.at(game.tick()), ghost_color(index))
   }
@@ -41,14 +50,45 @@ fn draw_lap(edit frame: Frame, game: Game) {
   draw_body(edit picture, spot, if game.taken_at is none { climber_color } else { lamp_color })
 
   // This picks the climber out of the crowd, even without colors.
-  picture.mark(to_pixels(spot.x) + 1, to_pixels(spot.head()) + 1, "▾", climber_color)
+  picture.badge(to_pixels(spot.x) + 1, to_pixels(spot.head()) + 1, "▾", climber_color)
   picture.show(edit frame)
+  if game.phase is :ready and game.ghosts.is_empty() { draw_title(edit frame) }
+}
+
+// Numbers the ghost that the lamp was hung for, and draws a shadow where it will be.
+fn draw_hint(edit picture: Picture, game: Game) {
+  :head(index, tick) = game.lamp.perch else return
+  ghost = game.ghosts[index]
+  draw_body(edit picture, ghost.at(tick), shadow_color)
+
+  now = ghost.at(game.tick())
+  for across, digit in "{index + 1}".char_list() {
+    picture.mark(
+      to_pixels(now.x) + 1 + across,
+      to_pixels(now.head()) + 1,
+      "{digit}",
+      ghost_color(index),
+    )
+  }
+}
+
+fn draw_title(edit frame: Frame) {
+  for row, line in title {
+    style = Style {
+      color: if row == 0 { lamp_color } else { :numbered(250) },
+      background: sky,
+      bold: row == 0,
+    }
+
+    frame.put((frame.columns - line.size) / 2, 1 + row, line, style)
+  }
 }
 
 // Each lamp lights up again as its own lap reaches it.
 fn draw_procession(edit frame: Frame, game: Game) {
   walkers = game.procession()
-  var picture = backdrop(frame, walkers.max_by(spot => spot.y) else panic("there's always one lap"))
+  highest = walkers.max_by(spot => spot.y) else panic("there's always one lap")
+  var picture = backdrop(frame, highest, headroom: 2)
   draw_doors(edit picture, is_open: true)
   for trophy in game.trophies {
     draw_replayed_lamp(edit picture, trophy.spot, trophy.taken_at, game.replay_tick)
@@ -75,8 +115,9 @@ pub fn ghost_color(index: Size) -> Color { :numbered(ghost_colors[index % ghost_
 
 fn to_pixels(length: Int) -> Int { length.floor_div(pixel) }
 
-// The sky and the stair, which scroll only if they must to keep `followed` in view.
-fn backdrop(frame: Frame, followed: Spot) -> Picture {
+// The sky and the stair, which scroll only if they must to keep `followed` in view, with
+// `headroom` pixels of sky over it.
+fn backdrop(frame: Frame, followed: Spot, headroom: Int) -> Picture {
   spare = frame.columns - to_pixels(stair.length)
   left = if spare >= 0 {
     -spare / 2

@@ -1,9 +1,9 @@
 // What the screen shows, and what each key does.
 import extra/term_ui as ui
-import extra/tui { Key, Style }
+import extra/tui { Color, Key, Style }
 import ./app { App }
 import ./climber { Move }
-import ./game { Game, lap_ticks, ticks_per_second }
+import ./game { Game, Phase, lap_ticks, ticks_per_second }
 import ./scene
 
 const tick_length = 1s / ticks_per_second
@@ -33,10 +33,9 @@ pub fn show(edit app: App) {
   if ui.every("tick", tick_length) { app.game.advance() }
 
   if is_over { show_score(app) } else { show_timer(app.game) }
-  ui.label(advice(app.game), align: :center)
+  show_advice(app.game)
   ui.canvas((edit frame) => scene.draw(edit frame, app.game))
-  keys = if is_over { "r play again   q quit" } else { "← → run   ↓ stop   Space jump   q quit" }
-  ui.label(keys, style: Style { dim: true }, align: :center)
+  ui.label(key_help(app.game.phase), style: Style { dim: true }, align: :center)
 }
 
 fn show_score(app: App) {
@@ -69,11 +68,25 @@ fn seconds(ticks: Size) -> Text {
   "{tenths / 10}.{tenths % 10}s"
 }
 
-fn advice(game: Game) -> Text {
-  match game.phase {
-    :ready => "The clock starts when you move."
-    :climbing if game.taken_at is none => "Jump for the lamp."
-    :climbing => "The door at the top is open!"
-    :over => "Here comes the whole procession."
+fn show_advice(game: Game) {
+  (text, color): (Text, Color) = match (game.phase, game.lamp.perch) {
+    (:over, _) => ("Here comes the whole procession.", :usual)
+    _ if game.taken_at is not none =>
+      ("The door is open! Leave a jump for later, and get to the top.", :usual)
+    (_, :step) => ("Jump for the lamp, and then get to the door at the top.", :usual)
+    (_, :head(index, tick)) => {
+      wait = seconds(game.ghosts[index].ticks_until(tick, game.tick()))
+      ("Ghost {index + 1} will be under the lamp in {wait.pad_start(5)}.", scene.ghost_color(index))
+    }
+  }
+
+  ui.label(text, style: Style { color }, align: :center)
+}
+
+fn key_help(phase: Phase) -> Text {
+  match phase {
+    :ready => "← → run   ↓ stop   Space jump   q quit   (The clock waits for your move.)"
+    :climbing => "← → run   ↓ stop   Space jump   q quit"
+    :over => "r play again   q quit"
   }
 }

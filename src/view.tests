@@ -62,3 +62,41 @@ test "when the timer wins, the procession moves, and r starts afresh but keeps t
   player.press("s", 400)
   expect player.screen().contains("You finished 0 laps, and your best is 2.")
 }
+
+test "the title shows until the first move" {
+  var player = Player.new()
+  expect player.screen().contains("C R O W D E D")
+  player.press("d", 0)
+  expect not player.screen().contains("C R O W D E D")
+}
+
+test "the hint counts down to the moment when its ghost is under the lamp" {
+  var player = Player.new()
+  expect bot.play_lap(edit player.app.game)
+  :head(0, tick) = player.app.game.lamp.perch else panic("there's only one ghost")
+  player.press("s", tick - 2)
+  expect player.screen().contains("Ghost 1 will be under the lamp in  0.1s.")
+  player.press("", 2)
+  expect player.screen().contains("Ghost 1 will be under the lamp in  0.0s.")
+  expect player.app.game.ghosts[0].at(player.app.game.tick()).x == player.app.game.lamp.spot.x
+}
+
+test "a game can be drawn to its end on a screen of any size" {
+  var player = Player.new(each((0, 0), (1, 1), (2, 4), (40, 12), (71, 24), (300, 90)))
+  player.press("", 1)
+  for _ in 0..2 { expect bot.play_lap(edit player.app.game) }
+  player.press("d ", 10)
+  for _ in 0..385 { player.app.game.advance() }
+  player.press("", 10)
+  expect player.app.game.phase is :over
+}
+
+test "a small screen follows the climber, however high and far" {
+  var player = Player.new((30, 12))
+  for _ in 0..7 { expect bot.play_lap(edit player.app.game) }
+  for moves in bot.plan_lap(player.app.game) else panic("the bot is stuck") {
+    for move in moves { player.app.game.steer(move) }
+    for _ in 0..bot.ticks_per_turn { player.app.game.advance() }
+    expect player.screen().contains("▾")
+  }
+}
