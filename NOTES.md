@@ -24,3 +24,4 @@
 - Each later lamp goes over a ghost that's past the first step, is high enough, and hasn't moved sideways for eight ticks, at random among all such ticks. If there's none, it goes over the place where the last lamp was taken.
 - The procession includes the lap that the timer beat. It lasts as long as that lap, and then begins again.
 - `r` works only once the game is over. The best score lasts until you quit, and nothing is saved.
+- For three quarters of a second after a lap, moves are ignored, so that leftover keys don't start the next one.

@@ -23,14 +23,14 @@ const controls: List<(Key, Move)> = [
 // This runs again after every key or timer, so change the state only inside a handler.
 pub fn show(edit app: App) {
   for (key, move) in controls {
-    if ui.is_pressed(key) { app.game.steer(move) }
+    if ui.is_pressed(key) { app.steer(move) }
   }
 
   // r is close to w, a, s and d, so it does nothing until the game is over.
   is_over = app.game.phase is :over
   if is_over and ui.is_pressed(:char('r')) { app.restart() }
   if ui.is_pressed(:char('q')) { ui.quit() }
-  if ui.every("tick", tick_length) { app.game.advance() }
+  if ui.every("tick", tick_length) { app.advance() }
 
   if is_over { show_score(app) } else { show_timer(app.game) }
   show_advice(app.game)

@@ -100,3 +100,15 @@ test "a small screen follows the climber, however high and far" {
     expect player.screen().contains("▾")
   }
 }
+
+test "keys that spill over from one lap don't start the next" {
+  var player = Player.new()
+  while player.app.game.phase is not :over and player.app.game.ghosts.is_empty() {
+    player.press("d ", 1)
+  }
+
+  for _ in 0..15 { player.press("d ", 1) }
+  expect player.screen().contains("Lap 2  20.0s") and player.app.game.phase is :ready
+  player.press("d", 2)
+  expect player.screen().contains("Lap 2  19.9s")
+}
