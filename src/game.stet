@@ -2,7 +2,7 @@
 import random { Rng }
 import ./climber { Climber, Move }
 import ./ghost { Ghost }
-import ./lamp { Lamp }
+import ./lamp { Lamp, first_height, is_within_one_jump }
 import ./stair { Spot }
 
 pub const ticks_per_second = 20
@@ -31,6 +31,28 @@ pub type Game {
   pub readonly replay_tick: Size = 0,
   rng: Rng,
 }
+  // The trail runs from the first step to where the climber is now.
+  claim not @trail.is_empty()
+    and @trail[0] == stair.start
+    and @trail[@trail.size - 1] == @climber.spot
+  claim if @phase is :ready { @trail.size == 1 }
+
+  // The game is over exactly when the lap's time is used up.
+  claim @trail.size - 1 <= lap_ticks and (@phase is :over) == (@trail.size - 1 == lap_ticks)
+  claim @replay_tick < @trail.size and (@phase is :over or @replay_tick == 0)
+
+  // The lamp is within one jump of a step or a head, and every head gets there within a lap's time.
+  claim is_within_one_jump(@lamp, @ghosts)
+  claim every ghost in @ghosts { ghost.path.size - 1 <= lap_ticks }
+
+  // Each lap's lamp is three pixels higher than the last.
+  claim @lamp.height() == first_height + 3 * stair.pixel * @ghosts.size
+
+  // A lamp counts as taken exactly when the climber has touched it.
+  claim if @taken_at is none {
+    every spot in @trail { not @lamp.is_touched_from(spot) }
+  }
+  claim if @taken_at is some(tick) { tick < @trail.size and @lamp.is_touched_from(@trail[tick]) }
 
 // The seed decides where the lamps hang, among the places that the rules allow.
 pub fn Game.new(seed: Int) -> Game {
@@ -43,6 +65,8 @@ pub fn Game.new(seed: Int) -> Game {
 pub fn Game.tick(self) -> Size { @trail.size - 1 }
 
 pub fn Game.steer(edit self, move: Move) {
+  claim @ghosts == old @ghosts and @trail == old @trail and @lamp == old @lamp
+
   if @phase is :over { return }
   @phase = :climbing
   @climber.steer(move)
@@ -52,11 +76,37 @@ pub fn Game.steer(edit self, move: Move) {
 // beat.
 pub fn Game.procession(self) -> List<Spot> {
   require @phase is :over
+  claim result.size == @ghosts.size + 1 and result[@ghosts.size] == @trail[@replay_tick]
+  claim every index, ghost in @ghosts {
+    result[index] == ghost.path[@replay_tick % ghost.path.size]
+  }
 
   @ghosts.map(ghost => ghost.at(@replay_tick)) + [@trail[@replay_tick]]
 }
 
 pub fn Game.advance(edit self) {
+  // Nothing changes a ghost or takes one away.
+  claim @ghosts.size >= (old @ghosts).size and @ghosts[..(old @ghosts).size] == old @ghosts
+  claim if old @phase is not :climbing {
+    @ghosts == old @ghosts and @trail == old @trail and @phase == old @phase
+  }
+
+  // Each tick of a lap is recorded. It's added to the trail, or it ends the lap and completes a
+  // ghost.
+  claim if old @phase is :climbing {
+    if @ghosts.size == (old @ghosts).size {
+      @trail == old @trail + [@climber.spot] and @lamp == old @lamp
+    } else {
+      @ghosts.size == (old @ghosts).size + 1
+        and is_winning_lap(@ghosts[@ghosts.size - 1].path, old @trail, old @lamp)
+        and @phase is :ready
+        and @climber.spot == stair.start
+    }
+  }
+
+  // Nobody is left waiting at the door with the lamp.
+  claim if old @phase is :climbing and @taken_at is not none { not @climber.spot.is_at_door() }
+
   match @phase {
     :ready => {}
     :climbing => @climb()
@@ -64,23 +114,27 @@ pub fn Game.advance(edit self) {
   }
 }
 
-fn Game.climb(edit self) {
-  @climber.advance(@ghosts.map(ghost => ghost.motion_after(@tick())))
-  @trail.push(@climber.spot)
-  if @taken_at is none and @lamp.is_touched_from(@climber.spot) { @taken_at = @tick() }
-  if @taken_at is some(taken_at) and @climber.spot.is_at_door() {
-    @begin_next_lap(taken_at)
-  } else if @tick() == lap_ticks {
-    @phase = :over
-  }
+// Whether `path` is `trail` and one more spot, touches the lamp, and ends at the door.
+spec fn is_winning_lap(path: [Spot], trail: [Spot], goal: Lamp) -> Bool {
+  path.size == trail.size + 1
+    and path[..trail.size] == trail
+    and path[trail.size].is_at_door()
+    and any spot in path { goal.is_touched_from(spot) }
 }
 
-fn Game.begin_next_lap(edit self, taken_at: Size) {
-  @ghosts.push(Ghost.new(@trail))
-  @trophies.push(Trophy { spot: @lamp.spot, taken_at })
-  @lamp = @lamp.next(@ghosts, taken_at, edit @rng)
-  @taken_at = none
-  @trail = [stair.start]
-  @climber = Climber.new()
-  @phase = :ready
+fn Game.climb(edit self) {
+  proved require @phase is :climbing
+
+  @climber.advance(@ghosts.map(ghost => ghost.motion_after(@tick())))
+  tick = @trail.size
+  @trail.push(@climber.spot)
+  if @taken_at is none and @lamp.is_touched_from(@climber.spot) { @taken_at = tick }
+  if @taken_at is some(taken_at) and @climber.spot.is_at_door() {
+    @ghosts.push(Ghost.new(@trail))
+    @trophies.push(Trophy { spot: @lamp.spot, taken_at })
+    @lamp = @lamp.next(@ghosts, taken_at, edit @rng)
+    (@phase, @climber, @trail, @taken_at) = (:ready, Climber.new(), [stair.start], none)
+  } else if tick == lap_ticks {
+    @phase = :over
+  }
 }
