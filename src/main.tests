@@ -36,3 +36,19 @@ test "it says so if there's no terminal" {
   Terminal.attached = false
   expect main() == 1 and Log.lines.any(line => line.contains("can't use the terminal"))
 }
+
+test "a lap is won by real keys, and 20 seconds into the next one the timer wins" {
+  run_as_written()
+  Env.arguments = ["--seed", "1"]
+  for press in 0..38 { Stdin.after(1s + 200ms * press, "\x1b[C ") }
+  Stdin.after(12s, "s")
+  Stdin.after(each(31500ms, 32500ms), "q")
+  began = Clock.monotonic()
+  expect main() == 0
+  expect Stdout.out.contains("You finished 1 lap") == (Clock.monotonic() - began > 32s)
+}
+
+test "a seed has to be a number" {
+  Env.arguments = ["--seed", "high"]
+  expect main() == 2 and Terminal.mode is :normal
+}
