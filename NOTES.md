@@ -16,6 +16,7 @@
 
 ## Other rules
 - A ghost that already overlaps you doesn't block you until you've parted, since every lap starts from the same spot.
+- A ghost that goes round is solid on the first step from the tick on which it appears there, and is no longer at the door. If it appears where you are, it overlaps you.
 - You can jump up through a ghost from below.
 - A jump still works if its key is up to four ticks early for a landing, or late for an edge.
 - Reaching the door on the timer's last tick counts.

@@ -1,3 +1,5 @@
+import ./ghost { Ghost }
+
 // Makes a move, and returns where the climber is after each of the next ticks.
 fn Climber.play(edit self, move: Move, ticks: Size, crowd: [Motion] = []) -> List<Spot> {
   @steer(move)
@@ -123,4 +125,35 @@ test "a ghost that comes the other way shoves a runner back" {
   var climber = Climber { spot: Spot { x: 20, y: 0 } }
   _ = climber.play(:right, 1, [walking(44, 40)])
   expect climber.spot == Spot { x: 16, y: 0 }
+}
+
+// The tick on which a ghost leaves the door, and is back on the first step.
+fn going_round() -> Motion {
+  Ghost.new([stair.start, Spot { x: 548, y: 112 }, Spot { x: 552, y: 112 }]).motion_after(2)
+}
+
+test "a ghost that goes round catches a climber who's falling onto the first step" {
+  var climber = Climber { spot: Spot { x: 0, y: 35 }, rise_speed: -5 }
+  expect climber.play(:stop, 1, [going_round()]) == [Spot { x: 0, y: 32 }]
+}
+
+test "a ghost that goes round blocks a climber who's running at the first step" {
+  var climber = Climber { spot: Spot { x: 24, y: 0 } }
+  expect climber.play(:left, 1, [going_round()]) == [Spot { x: 24, y: 0 }]
+}
+
+test "a ghost that goes round doesn't block a climber who's far above the first step" {
+  var climber = Climber { spot: Spot { x: 16, y: 109 } }
+  expect climber.play(:right, 1, [going_round()]) == [Spot { x: 20, y: 109 }]
+}
+
+test "a ghost that goes round doesn't shove or trap a climber who's already on the first step" {
+  (move, x) = each((Move.left, 4), (Move.stop, 8), (Move.right, 12))
+  var climber = Climber { spot: Spot { x: 8, y: 0 } }
+  expect climber.play(move, 1, [going_round()]) == [Spot { x, y: 0 }]
+}
+
+test "a ghost that goes round leaves its rider behind at the door, to fall" {
+  var rider = Climber { spot: Spot { x: 552, y: 144 }, rise_speed: -1 }
+  expect rider.play(:stop, 1, [going_round()]) == [Spot { x: 552, y: 143 }]
 }

@@ -22,8 +22,12 @@ pub fn Ghost.at(self, tick: Size) -> Spot {
   @path[tick % @path.size]
 }
 
+// A ghost that goes round doesn't travel from the door to the first step. It appears there, so on
+// that tick it's as solid as one that was standing there already.
 pub fn Ghost.motion_after(self, tick: Size) -> Motion {
-  Motion { from: @at(tick), to: @at(tick + 1) }
+  to = @at(tick + 1)
+  is_going_round = (tick + 1) % @path.size == 0
+  Motion { from: if is_going_round { to } else { @at(tick) }, to }
 }
 
 // How many ticks after `now` the ghost is next at this position of its path.
