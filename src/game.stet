@@ -3,7 +3,7 @@ import random { Rng }
 import ./climber { Climber, Move }
 import ./ghost { Ghost }
 import ./lamp { Lamp, first_height, is_within_one_jump }
-import ./stair { Spot }
+import ./stair { Spot, body_height, body_width }
 
 pub const ticks_per_second = 20
 
@@ -107,6 +107,13 @@ pub fn Game.advance(edit self) {
   // Nobody is left waiting at the door with the lamp.
   claim if old @phase is :climbing and @taken_at is not none { not @climber.spot.is_at_door() }
 
+  // Every ghost is solid on every tick, however many there are.
+  claim if old @phase is :climbing {
+    every ghost in old @ghosts {
+      is_solid(ghost.path, (old @trail).size, old @climber.spot, @latest_spot())
+    }
+  }
+
   match @phase {
     :ready => {}
     :climbing => @climb()
@@ -120,6 +127,29 @@ spec fn is_winning_lap(path: [Spot], trail: [Spot], goal: Lamp) -> Bool {
     and path[..trail.size] == trail
     and path[trail.size].is_at_door()
     and any spot in path { goal.is_touched_from(spot) }
+}
+
+// Where the latest tick took the climber. If it finished a lap, that's the end of the newest ghost.
+spec fn Game.latest_spot(self) -> Spot {
+  if @phase is :ready and @ghosts.last() is some(ghost) {
+    ghost.path[ghost.path.size - 1]
+  } else {
+    @climber.spot
+  }
+}
+
+// Whether the ghost with this path was solid to a climber who went from `was` to `now` on this
+// tick. Feet that were over its head are still over it, and a climber who was beside it hasn't
+// moved in.
+spec fn is_solid(path: [Spot], tick: Int, was: Spot, now: Spot) -> Bool {
+  if path.is_empty() or tick < 0 { return false }
+  position = tick % path.size
+  before = path[max(position - 1, 0)]
+  after = path[position]
+  was_over = was.y >= before.y + body_height
+  was_beside = (was.y - before.y).abs() < body_height and (was.x - before.x).abs() >= body_width
+  (now.x - after.x).abs() >= body_width
+    or ((not was_over or now.y >= after.y + body_height) and (not was_beside or now.x == was.x))
 }
 
 fn Game.climb(edit self) {

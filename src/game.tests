@@ -65,6 +65,33 @@ test "the climber can stand on the ghost of an earlier lap" {
   expect game.climber.spot.y == stair.body_height + 9
 }
 
+test "any one of forty ghosts blocks the way, and can be stood upon" {
+  var game = Game.new(1)
+  game.ghosts = List.filled(40, Ghost.new([Spot { x: 552, y: 112 }]))
+  game.ghosts[each(0..40)] = Ghost.new([Spot { x: 32, y: 0 }])
+  game.steer(:right)
+  for _ in 0..10 { game.advance() }
+  expect game.climber.spot == Spot { x: 8, y: 0 }
+
+  game.steer(:jump)
+  for _ in 0..30 { game.advance() }
+  expect game.climber.spot == Spot { x: 48, y: 32 }
+}
+
+test "a climber can land on a ghost in the very tick when it's back on the first step" {
+  var game = Game.new(1)
+  game.hop_to_top()
+
+  // A jump is 35 high after 14 ticks, and 30 after 15.
+  game.steer(:stop)
+  while game.tick() < game.ghosts[0].path.size - 15 { game.advance() }
+  game.steer(:jump)
+  for _ in 0..14 { game.advance() }
+  expect game.climber.spot == Spot { x: 0, y: 35 } and game.ghosts[0].at(game.tick()).is_at_door()
+  game.advance()
+  expect game.climber.spot == Spot { x: 0, y: 32 } and game.ghosts[0].at(game.tick()) == stair.start
+}
+
 test "the door stays shut without the lamp" {
   var game = Game.new(1)
   game.lamp = Lamp { spot: Spot { x: 0, y: 40 }, perch: :step }

@@ -25,6 +25,9 @@ pub fn Ghost.at(self, tick: Size) -> Spot {
 // A ghost that goes round doesn't travel from the door to the first step. It appears there, so on
 // that tick it's as solid as one that was standing there already.
 pub fn Ghost.motion_after(self, tick: Size) -> Motion {
+  claim result.to == @path[(tick + 1) % @path.size]
+  claim result.from == @path[max((tick + 1) % @path.size - 1, 0)]
+
   to = @at(tick + 1)
   is_going_round = (tick + 1) % @path.size == 0
   Motion { from: if is_going_round { to } else { @at(tick) }, to }
