@@ -17,7 +17,7 @@
 ## Other rules
 - A ghost that already overlaps you doesn't block you until you've parted, since every lap starts from the same spot.
 - A ghost that goes round is solid on the first step from the tick on which it appears there, and is no longer at the door. If it appears where you are, it overlaps you.
-- You can jump up through a ghost from below.
+- You can jump up through a ghost from below, and one can fall through you from above. Whether it's beside you, over you or under you is judged at the start of each tick.
 - A jump still works if its key is up to four ticks early for a landing, or late for an edge.
 - Reaching the door on the timer's last tick counts.
 - The first lamp is 5 pixels above its step, and each later one is 3 more. A body is 4 pixels tall, and a jump lifts it by about 5½.

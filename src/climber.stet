@@ -31,6 +31,15 @@ pub type Climber {
   jump_ticks: Size = 0,
 }
   claim @spot.is_in_open()
+  claim -max_fall_speed <= @rise_speed <= jump_speed
+
+// Whether a body can get from one spot to the other in a tick.
+pub spec fn is_one_move(from: Spot, to: Spot) -> Bool {
+  (to.x - from.x).abs() <= 4 and -12 <= to.y - from.y <= 9
+}
+
+// Where the climber's run leads on the next tick, if nothing is in the way.
+pub spec fn Climber.aim(self) -> Int { @spot.x + @run.dx }
 
 pub fn Climber.new() -> Climber { Climber {} }
 
@@ -45,6 +54,10 @@ pub fn Climber.steer(edit self, move: Move) {
 
 // Moves the climber for one tick, during which the ghosts move as `crowd` says.
 pub fn Climber.advance(edit self, crowd: [Motion]) {
+  // A ghost that leapt would be solid in the wrong place.
+  proved require every ghost in crowd { is_one_move(ghost.from, ghost.to) }
+  claim is_one_move(old @spot, @spot)
+
   // Nobody falls through a head that was under their feet, however fast it rises.
   claim every ghost in crowd {
     if old @spot.y >= ghost.from.y + body_height and (@spot.x - ghost.to.x).abs() < body_width {
@@ -60,12 +73,34 @@ pub fn Climber.advance(edit self, crowd: [Motion]) {
     }
   }
 
+  // A run goes ahead if there's room, and a ghost passes through only a climber who has none.
+  claim if has_room(old @spot, (old self).aim(), crowd) { @spot.x == (old self).aim() }
+  claim if not has_room(old @spot, @spot.x, crowd) {
+    every shift in [-stride, 0, stride] { not has_room(old @spot, old @spot.x + shift, crowd) }
+  }
+
+  // Nobody stands on thin air. A climber who's on neither a step nor a head is in flight.
+  claim @spot.y == stair.floor_under(@spot.x)
+    or crowd.any(ghost => (@spot.x - ghost.to.x).abs() < body_width and @spot.y == ghost.to.head())
+    or @spot.y == old @spot.y + old @rise_speed
+    or (old @jump_ticks > 0 and old @footing_ticks > 0 and @spot.y == old @spot.y + jump_speed)
+
   @take_off()
   x = x_after_run(@spot, @run.dx, crowd)
   support = highest_support(Spot { ..@spot, x }, crowd)
   y = @spot.y + @rise_speed
   @spot = Spot { x, y: max(y, support) }
   if y <= support { @land(is_on_head: support > stair.floor_under(x)) } else { @fly() }
+}
+
+// Whether a climber at `spot` can be at `x` after this tick, clear of the steps and of every ghost
+// that was beside them.
+spec fn has_room(spot: Spot, x: Int, crowd: [Motion]) -> Bool {
+  0 <= x <= stair.last_x and spot.y >= stair.floor_under(x) and every ghost in crowd {
+    (spot.y - ghost.from.y).abs() >= body_height
+      or (spot.x - ghost.from.x).abs() < body_width
+      or (x - ghost.to.x).abs() >= body_width
+  }
 }
 
 fn are_in_line(x: Int, other_x: Int) -> Bool { (x - other_x).abs() < body_width }

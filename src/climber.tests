@@ -127,6 +127,12 @@ test "a ghost that comes the other way shoves a runner back" {
   expect climber.spot == Spot { x: 16, y: 0 }
 }
 
+test "a ghost passes through a climber who's pinned against another ghost" {
+  var climber = Climber { spot: Spot { x: 24, y: 0 } }
+  move = each(Move.left, Move.stop, Move.right)
+  expect climber.play(move, 1, [walking(0, 4), standing_at(48, 0)]) == [Spot { x: 24, y: 0 }]
+}
+
 // The tick on which a ghost leaves the door, and is back on the first step.
 fn going_round() -> Motion {
   Ghost.new([stair.start, Spot { x: 548, y: 112 }, Spot { x: 552, y: 112 }]).motion_after(2)

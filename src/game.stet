@@ -1,6 +1,6 @@
 // The laps, their lamps, the timer and the ghosts that the laps leave behind.
 import random { Rng }
-import ./climber { Climber, Move }
+import ./climber { Climber, Move, is_one_move }
 import ./ghost { Ghost }
 import ./lamp { Lamp, first_height, is_within_one_jump }
 import ./stair { Spot, body_height, body_width }
@@ -37,6 +37,9 @@ pub type Game {
     and @trail[@trail.size - 1] == @climber.spot
   claim if @phase is :ready { @trail.size == 1 }
 
+  // Nobody leaps, in this lap or in any that's replayed.
+  claim is_unbroken(@trail) and every ghost in @ghosts { is_unbroken(ghost.path) }
+
   // The game is over exactly when the lap's time is used up.
   claim @trail.size - 1 <= lap_ticks and (@phase is :over) == (@trail.size - 1 == lap_ticks)
   claim @replay_tick < @trail.size and (@phase is :over or @replay_tick == 0)
@@ -53,6 +56,10 @@ pub type Game {
     every spot in @trail { not @lamp.is_touched_from(spot) }
   }
   claim if @taken_at is some(tick) { tick < @trail.size and @lamp.is_touched_from(@trail[tick]) }
+
+spec fn is_unbroken(path: [Spot]) -> Bool {
+  every tick in 1..path.size { is_one_move(path[tick - 1], path[tick]) }
+}
 
 // The seed decides where the lamps hang, among the places that the rules allow.
 pub fn Game.new(seed: Int) -> Game {
@@ -111,6 +118,20 @@ pub fn Game.advance(edit self) {
   claim if old @phase is :climbing {
     every ghost in old @ghosts {
       is_solid(ghost.path, (old @trail).size, old @climber.spot, @latest_spot())
+    }
+  }
+
+  // Nothing unseen gets in the way. If the climber doesn't go where they meant to, and the stair
+  // would have let them, a ghost is there, or no more than one tick's fall above or below.
+  spec aim = (old @climber).aim()
+  claim if old @phase is :climbing
+      and @latest_spot().x != aim
+      and 0 <= aim <= stair.last_x
+      and old @climber.spot.y >= stair.floor_under(aim) {
+    any ghost in old @ghosts {
+      there = ghost.path[(old @trail).size % ghost.path.size]
+      (there.x - aim).abs() < body_width
+        and (there.y - old @climber.spot.y).abs() < body_height + 12
     }
   }
 
