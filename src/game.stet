@@ -41,15 +41,16 @@ pub type Game {
   claim is_unbroken(@trail) and every ghost in @ghosts { is_unbroken(ghost.path) }
 
   // The game is over exactly when the lap's time is used up.
-  claim @trail.size - 1 <= lap_ticks and (@phase is :over) == (@trail.size - 1 == lap_ticks)
+  claim @trail.size - 1 <= 400 and (@phase is :over) == (@trail.size - 1 == 400)
   claim @replay_tick < @trail.size and (@phase is :over or @replay_tick == 0)
 
   // The lamp is within one jump of a step or a head, and every head gets there within a lap's time.
   claim is_within_one_jump(@lamp, @ghosts)
-  claim every ghost in @ghosts { ghost.path.size - 1 <= lap_ticks }
+  claim every ghost in @ghosts { ghost.path.size - 1 <= 400 }
 
-  // Each lap's lamp is three pixels higher than the last.
+  // Each lap's lamp is three pixels higher than the last. The second claim doesn't trust `height`.
   claim @lamp.height() == first_height + 3 * stair.pixel * @ghosts.size
+  claim @lamp.spot.y == stair.floor_under(@lamp.spot.x) + (5 + 3 * @ghosts.size) * stair.pixel
 
   // A lamp counts as taken exactly when the climber has touched it.
   claim if @taken_at is none {
@@ -146,7 +147,8 @@ pub fn Game.advance(edit self) {
 spec fn is_winning_lap(path: [Spot], trail: [Spot], goal: Lamp) -> Bool {
   path.size == trail.size + 1
     and path[..trail.size] == trail
-    and path[trail.size].is_at_door()
+    and path[trail.size].x == 552
+    and 112 <= path[trail.size].y < 160
     and any spot in path { goal.is_touched_from(spot) }
 }
 

@@ -106,6 +106,32 @@ test "the door stays shut without the lamp" {
   expect game.phase is :over and game.ghosts.is_empty()
 }
 
+test "a lap doesn't end in the sky above the door, but on dropping into it" {
+  var game = Game.new(1)
+  game.steer(:right)
+  while game.phase is :climbing and game.climber.spot.x < 504 {
+    game.steer(:jump)
+    game.advance()
+  }
+
+  // Two ghosts make a tower on the top step, and the climber leaps at the door from its top.
+  game.steer(:stop)
+  for _ in 0..40 { game.advance() }
+  game.ghosts = [Ghost.new([Spot { x: 504, y: 112 }]), Ghost.new([Spot { x: 504, y: 144 }])]
+  for _ in 0..2 {
+    game.steer(:jump)
+    for _ in 0..20 { game.advance() }
+  }
+
+  expect game.taken_at is not none and game.climber.spot == Spot { x: 504, y: 176 }
+  game.steer(:right)
+  game.steer(:jump)
+  for _ in 0..20 { game.advance() }
+  expect game.phase is :climbing and game.climber.spot == Spot { x: 552, y: 166 }
+  game.advance()
+  expect game.phase is :ready and game.ghosts[2].path.last() == Spot { x: 552, y: 155 }
+}
+
 test "each lap lights a new lamp, three pixels higher" (seed: Int) {
   var game = Game.new(seed)
   expect game.lamp.height() == 40
@@ -124,7 +150,7 @@ fn Spectator.watch_tick(edit self, edit game: Game) {
   if game.phase is :ready {
     // The climber is gone from the door before anyone sees it there.
     door = game.ghosts[@laps.size].at(@lap.size)
-    expect door.x == 552 and door.x - @lap[@lap.size - 1].x <= 4
+    expect door.x == 552 and door.y < 160 and door.x - @lap[@lap.size - 1].x <= 4
     @laps.push(@lap + [door])
     @lap = [Spot { x: 0, y: 0 }]
     @check_new_lamp(lamp_before, game.lamp.spot)

@@ -24,6 +24,11 @@ pub data Lamp { spot: Spot, perch: Perch }
 pub fn Lamp.height(self) -> Int { @spot.y - stair.floor_under(@spot.x) }
 
 pub fn Lamp.is_touched_from(self, body: Spot) -> Bool {
+  // The body's box, 24 by 32, meets the lamp's, 24 by 16. Side by side, they have to overlap.
+  claim result
+    == (max(body.x, @spot.x) < min(body.x, @spot.x) + 24
+      and max(body.y, @spot.y) <= min(body.y + 32, @spot.y + 16))
+
   (body.x - @spot.x).abs() < body_width
     and body.y <= @spot.y + lamp_height
     and @spot.y <= body.head()
