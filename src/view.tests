@@ -40,6 +40,17 @@ test "the climber is drawn on the first step" {
   expect screen.contains("▄█▄") and screen.contains("▄▀▄")
 }
 
+test "the scene on the screen is that of the latest tick" {
+  var player = Player.new()
+  expect bot.play_lap(edit player.app.game)
+  for _ in 0..30 {
+    player.press("d ", 1)
+    var frame = tui.Frame.new((80, 21))
+    scene.draw(edit frame, player.app.game)
+    expect player.screen().lines()[2..23] == frame.text().lines()
+  }
+}
+
 test "the timer counts down from the first key" {
   var player = Player.new()
   player.press("", 10)

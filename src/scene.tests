@@ -1,0 +1,199 @@
+// These tests read the pixels back from a frame, and set them beside what the game has recorded.
+// They have their own shapes, colors and numbers.
+import ./bot
+
+type Place = (Int, Int)
+
+// What a frame shows, by column and by pixels above the frame's lower edge.
+type Shot { pixels: Map<Place, Color> = Map(), marks: Map<Place, Char> = Map() }
+
+// The frame is tall enough that nothing scrolls, unless `size` is given.
+fn Shot.of(game: Game, size: (Int, Int) = (80, 40)) -> Shot {
+  var frame = Frame.new(size), shot = Shot {}
+  draw(edit frame, game)
+  for row, runs in frame.runs() {
+    var x = 0
+    y = 2 * (frame.rows - 1 - row)
+    for run in runs {
+      for symbol in run.text.chars {
+        (ink, paper) = (run.style.color, run.style.background)
+        shot.pixels[(x, y + 1)] = if symbol is '█' | '▀' { ink } else { paper }
+        shot.pixels[(x, y)] = if symbol is '█' | '▄' { ink } else { paper }
+        if symbol is not '█' | '▀' | '▄' | ' ' { shot.marks[(x, y)] = symbol }
+        x += 1
+      }
+    }
+  }
+
+  shot
+}
+
+fn Shot.places_of(self, symbol: Char) -> List<Place> {
+  @marks.filter_map((place, mark) => if mark == symbol { place } else { none })
+}
+
+const white = Color.numbered(231)
+const gold = Color.numbered(220)
+const gray = Color.numbered(240)
+const palette: List<u8> = [74, 169, 72, 140, 173, 37, 167, 69, 107, 133]
+
+// The pixels of the bodies and the lamps.
+fn Shot.figures(self) -> Map<Place, Color> {
+  var figures = Map<Place, Color>()
+  for place, color in @pixels {
+    if [white, gold, gray].has(color) or (color is :numbered(n) and palette.has(n)) {
+      figures[place] = color
+    }
+  }
+
+  figures
+}
+
+// Where a spot is in a frame of 80 columns, which has 4 to the left of the stair, and 2 pixels
+// below.
+fn place_of(spot: Spot) -> Place { (4 + spot.x / 8, 2 + spot.y / 8) }
+
+// The cell that's just over the middle of a body's head.
+fn cell_over(spot: Spot) -> Place {
+  (x, y) = place_of(spot)
+  (x + 1, (y + 5) / 2 * 2)
+}
+
+fn paint_body(edit figures: Map<Place, Color>, spot: Spot, color: Color) {
+  (x, y) = place_of(spot)
+  back_foot = if spot.x / 8 % 4 == 1 { 1 } else { 0 }
+  for (right, up) in [(back_foot, 0), (2, 0), (1, 1), (0, 2), (1, 2), (2, 2), (1, 3)] {
+    figures[(x + right, y + up)] = color
+  }
+}
+
+fn paint_lamp(edit figures: Map<Place, Color>, spot: Spot, color: Color) {
+  (x, y) = place_of(spot)
+  for (right, up) in [(0, 0), (1, 0), (2, 0), (1, 1)] { figures[(x + right, y + up)] = color }
+}
+
+fn paint_ghosts(edit figures: Map<Place, Color>, game: Game, tick: Size) {
+  for lap, ghost in game.ghosts {
+    paint_body(edit figures, ghost.path[tick % ghost.path.size], :numbered(palette[lap % 10]))
+  }
+}
+
+// The bodies and the lamp that should show when `tick` ticks of this lap have passed.
+fn lap_figures(game: Game, tick: Size) -> Map<Place, Color> {
+  var figures = Map<Place, Color>()
+  paint_ghosts(edit figures, game, tick)
+  has_lamp = game.trail.any(spot => game.lamp.is_touched_from(spot))
+  if not has_lamp { paint_lamp(edit figures, game.lamp.spot, gold) }
+  paint_body(edit figures, game.trail[tick], if has_lamp { gold } else { white })
+
+  // The arrow over the climber hides whatever is in its cell.
+  (x, y) = cell_over(game.trail[tick])
+  figures.retain((place, _) => place != (x, y) and place != (x, y + 1))
+  figures
+}
+
+fn game_after(laps: Size) -> Game {
+  var game = Game.new(1)
+  for lap in 1..=laps {
+    if not bot.play_lap(edit game) { panic("the bot can't win lap {lap}") }
+  }
+
+  game
+}
+
+test "on each tick of a lap, every ghost, the lamp and the climber are drawn where they are" {
+  var game = game_after(each(0, 1, 4, 12)), tick = 0
+  for moves in bot.plan_lap(game) else panic("the bot is stuck") {
+    for move in moves { game.steer(move) }
+    for _ in 0..bot.ticks_per_turn {
+      if game.phase is :climbing {
+        shot = Shot.of(game)
+        expect shot.figures() == lap_figures(game, tick)
+        expect shot.places_of('▾') == [cell_over(game.trail[tick])]
+      }
+
+      game.advance()
+      tick += 1
+    }
+  }
+}
+
+test "ghosts that have gone round are still drawn where they are, until the timer wins" {
+  var game = game_after(2)
+  game.steer(:stop)
+  for tick in 0..400 {
+    expect Shot.of(game).figures() == lap_figures(game, tick)
+    game.advance()
+  }
+}
+
+test "the steps are drawn where they're solid" {
+  shot = Shot.of(game_after(1))
+  for x in 0..72 {
+    treads =
+      List.filled_by(80, y => y).filter(y => shot.pixels.get((4 + x, y)) == Color.numbered(103))
+    expect treads == [x / 9 * 2 + 1]
+  }
+}
+
+test "the door is drawn at the top, and opens when the lamp is taken" {
+  var game = Game.new(1)
+  game.steer(:right)
+  while game.climber.spot.x < 500 {
+    (x, y) = place_of(Spot { x: 552, y: 160 })
+    lintel = Shot.of(game).pixels.get((x, y))
+    expect lintel == Color.numbered(if game.taken_at is none { 95 } else { 84 })
+    game.steer(:jump)
+    game.advance()
+  }
+
+  expect game.taken_at is not none
+}
+
+test "the lamp's ghost has its number over it, and a shadow where it will be under the lamp" {
+  var game = game_after(3)
+  :head(lap, perch_tick) = game.lamp.perch else panic("only the first lamp is over a step")
+  path = copy game.ghosts[lap].path
+  var shadow = Map<Place, Color>(), times_numbered = 0
+  paint_body(edit shadow, path[perch_tick], :numbered(238))
+  expect path[perch_tick].x == game.lamp.spot.x
+
+  game.steer(:stop)
+  for tick in 0..path.size {
+    shot = Shot.of(game)
+    figures = shot.figures()
+    arrow = cell_over(game.climber.spot)
+    expect shadow.all(((x, y), color) => {
+      shot.pixels.get((x, y)) == color or figures.has((x, y)) or (x, y / 2 * 2) == arrow
+    })
+
+    // Another body can hide the number.
+    numbered = shot.marks.filter((_, mark) => mark.is_digit())
+    for place, mark in numbered {
+      expect place == cell_over(path[tick]) and "{mark}" == "{lap + 1}"
+      times_numbered += 1
+    }
+
+    game.advance()
+  }
+
+  expect times_numbered > path.size / 2
+}
+
+test "a small screen shows a part of the same scene, with the climber in it" {
+  var game = game_after(7)
+  for moves in bot.plan_lap(game) else panic("the bot is stuck") {
+    shot = Shot.of(game, (30, 10))
+    [(x, y)] = shot.places_of('▾') else panic("the climber is out of view")
+    (whole_x, whole_y) = cell_over(game.climber.spot)
+    var in_view = Map<Place, Color>()
+    for (across, up), color in lap_figures(game, game.trail.size - 1) {
+      place = (across - whole_x + x, up - whole_y + y)
+      if 0 <= place.0 < 30 and 0 <= place.1 < 20 { in_view[place] = color }
+    }
+
+    expect shot.figures() == in_view
+    for move in moves { game.steer(move) }
+    for _ in 0..bot.ticks_per_turn { game.advance() }
+  }
+}
