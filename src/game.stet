@@ -52,6 +52,10 @@ pub type Game {
   claim @lamp.height() == first_height + 3 * stair.pixel * @ghosts.size
   claim @lamp.spot.y == stair.floor_under(@lamp.spot.x) + (5 + 3 * @ghosts.size) * stair.pixel
 
+  // Every ghost runs from the first step to the door, and took a lamp that the procession can show.
+  claim @trophies.size == @ghosts.size
+  claim every lap, ghost in @ghosts { is_whole_lap(ghost.path, @trophies[lap]) }
+
   // A lamp counts as taken exactly when the climber has touched it.
   claim if @taken_at is none {
     every spot in @trail { not @lamp.is_touched_from(spot) }
@@ -60,6 +64,15 @@ pub type Game {
 
 spec fn is_unbroken(path: [Spot]) -> Bool {
   every tick in 1..path.size { is_one_move(path[tick - 1], path[tick]) }
+}
+
+spec fn is_whole_lap(path: [Spot], trophy: Trophy) -> Bool {
+  trophy.taken_at < path.size
+    and path[0] == stair.start
+    and path[path.size - 1].x == 552
+    and 112 <= path[path.size - 1].y < 160
+    and (path[trophy.taken_at].x - trophy.spot.x).abs() < 24
+    and -32 <= path[trophy.taken_at].y - trophy.spot.y <= 16
 }
 
 // The seed decides where the lamps hang, among the places that the rules allow.
@@ -74,6 +87,9 @@ pub fn Game.tick(self) -> Size { @trail.size - 1 }
 
 pub fn Game.steer(edit self, move: Move) {
   claim @ghosts == old @ghosts and @trail == old @trail and @lamp == old @lamp
+
+  // Any move starts the clock, and none disturbs the procession.
+  claim if old @phase is :over { identical(self, old self) } else { @phase is :climbing }
 
   if @phase is :over { return }
   @phase = :climbing
@@ -98,6 +114,10 @@ pub fn Game.advance(edit self) {
   claim if old @phase is not :climbing {
     @ghosts == old @ghosts and @trail == old @trail and @phase == old @phase
   }
+
+  // The procession starts at tick 0, and goes through every tick of the lost lap before it repeats.
+  claim @replay_tick
+    == if old @phase is :over and old @replay_tick < 400 { old @replay_tick + 1 } else { 0 }
 
   // Each tick of a lap is recorded. It's added to the trail, or it ends the lap and completes a
   // ghost.

@@ -1,6 +1,7 @@
 // These tests read the pixels back from a frame, and set them beside what the game has recorded.
 // They have their own shapes, colors and numbers.
 import ./bot
+import ./lamp { Lamp }
 
 type Place = (Int, Int)
 
@@ -195,5 +196,42 @@ test "a small screen shows a part of the same scene, with the climber in it" {
     expect shot.figures() == in_view
     for move in moves { game.steer(move) }
     for _ in 0..bot.ticks_per_turn { game.advance() }
+  }
+}
+
+// The procession on this tick. Each lamp is lit from the first tick on which its lap touched it.
+fn procession_figures(game: Game, lamps: [Lamp], tick: Size) -> Map<Place, Color> {
+  var figures = Map<Place, Color>()
+  for lap, path in game.ghosts.map(ghost => ghost.path) + [game.trail] {
+    is_lit = path.first_items(tick + 1).any(spot => lamps[lap].is_touched_from(spot))
+    paint_lamp(edit figures, lamps[lap].spot, if is_lit { gold } else { gray })
+  }
+
+  paint_ghosts(edit figures, game, tick)
+  paint_body(edit figures, game.trail[tick], white)
+  figures
+}
+
+test "the procession shows every lap and every lamp on each tick, and then begins again" {
+  (laps, takes_last_lamp) = each((0, true), (1, false), (12, false))
+  var game = Game.new(1)
+  var lamps: List<Lamp> = [game.lamp]
+  for _ in 0..laps {
+    expect bot.play_lap(edit game)
+    lamps.push(game.lamp)
+  }
+
+  // The last lap hops part of the way up, and stays there.
+  last_x = if takes_last_lamp { 480 } else { 60 }
+  game.steer(:right)
+  while game.phase is :climbing {
+    game.steer(if game.climber.spot.x < last_x { :jump } else { :stop })
+    game.advance()
+  }
+
+  expect game.ghosts.size == laps and (game.taken_at is not none) == takes_last_lamp
+  for tick in 0..420 {
+    expect Shot.of(game).figures() == procession_figures(game, lamps, tick % 401)
+    game.advance()
   }
 }
