@@ -20,10 +20,19 @@ pub fn App.new(seed: Int) -> App { App { game: Game.new(seed), seed } }
 pub fn App.best(self) -> Size { max(@best_before, @game.ghosts.size) }
 
 pub fn App.steer(edit self, move: Move) {
+  claim @game.ghosts == old @game.ghosts and @game.trail == old @game.trail
+
   if @rest_ticks_left == 0 { @game.steer(move) }
 }
 
 pub fn App.advance(edit self) {
+  claim (old @game.ghosts).is_prefix_of(@game.ghosts)
+
+  // One tick of the lap's time passes, and no more.
+  claim if old @game.phase is :climbing and @game.ghosts.size == (old @game.ghosts).size {
+    @game.tick() == (old @game).tick() + 1
+  }
+
   if @rest_ticks_left > 0 { @rest_ticks_left -= 1 }
   laps = @game.ghosts.size
   @game.advance()
@@ -31,6 +40,10 @@ pub fn App.advance(edit self) {
 }
 
 pub fn App.restart(edit self) {
+  // Only the timer ends a game.
+  proved require @game.phase is :over
+  claim @best() == (old self).best() and @game.ghosts.is_empty() and @game.phase is :ready
+
   @best_before = @best()
   @seed = @seed +% 1
   @game = Game.new(@seed)

@@ -22,6 +22,9 @@ const controls: List<(Key, Move)> = [
 
 // This runs again after every key or timer, so change the state only inside a handler.
 pub fn show(edit app: App) {
+  // No key loses or changes a ghost before the timer has won.
+  claim old app.game.phase is :over or (old app.game.ghosts).is_prefix_of(app.game.ghosts)
+
   for (key, move) in controls {
     if ui.is_pressed(key) { app.steer(move) }
   }

@@ -59,6 +59,31 @@ test "the timer counts down from the first key" {
   expect player.screen().contains("Lap 1  18.5s")
 }
 
+// These keys can't finish a lap, since none of them runs to the right.
+table KeyPress | bytes: Str {
+  left         | "a"
+  stop         | "s"
+  jump         | " "
+  again        | "r"
+  several      | "a r s"
+  unused       | "x\r\t"
+}
+
+test "the timer wins after exactly 20 seconds, whatever keys are pressed meanwhile" (
+  keys: List<KeyPress>,
+) {
+  var player = Player.new()
+  player.press("s", 0)
+  for tick in 0..400 {
+    expect player.app.game.phase is :climbing and player.app.game.tick() == tick
+    player.press(keys.get(tick)?.bytes else "", 0)
+    player.session.advance(50ms)
+    _ = player.screen()
+  }
+
+  expect player.screen().contains("The timer wins. You finished 0 laps")
+}
+
 test "when the timer wins, the procession moves, and r starts afresh but keeps the best score" {
   var player = Player.new()
   for _ in 0..2 { expect bot.play_lap(edit player.app.game) }
