@@ -85,12 +85,46 @@ pub fn Climber.advance(edit self, crowd: [Motion]) {
     or @spot.y == old @spot.y + old @rise_speed
     or (old @jump_ticks > 0 and old @footing_ticks > 0 and @spot.y == old @spot.y + jump_speed)
 
+  // Whoever is on a step or a head can jump from it.
+  claim if @spot.y == stair.floor_under(@spot.x)
+      or crowd.any(
+        ghost => old @spot.y >= ghost.from.head()
+          and (@spot.x - ghost.to.x).abs() < body_width
+          and @spot.y == ghost.to.head()
+      ) {
+    @footing_ticks > 0
+  }
+
   @take_off()
   x = x_after_run(@spot, @run.dx, crowd)
   support = highest_support(Spot { ..@spot, x }, crowd)
   y = @spot.y + @rise_speed
   @spot = Spot { x, y: max(y, support) }
   if y <= support { @land(is_on_head: support > stair.floor_under(x)) } else { @fly() }
+}
+
+// Where a standing jump tops out, with no ghost in the way. The game doesn't call this. It's here
+// to prove that `jump_height`, which lamps are hung by, is how high the climber really goes.
+pub fn Climber.top_of_jump(self) -> Spot {
+  claim if @footing_ticks > 0 { result.x == @spot.x and result.y == @spot.y + jump_height }
+
+  var jumper = copy self
+  jumper.steer(:stop)
+  jumper.steer(:jump)
+  jumper.advance([])
+  for speed in reverse 1..jump_speed {
+    invariant if @footing_ticks > 0 {
+      jumper.spot.x == @spot.x
+        and jumper.run is :still
+        and jumper.footing_ticks == 0
+        and jumper.rise_speed == speed - 1
+        and 2 * (@spot.y + jump_height - jumper.spot.y) == speed * (speed - 1)
+    }
+
+    jumper.advance([])
+  }
+
+  jumper.spot
 }
 
 // Whether a climber at `spot` can be at `x` after this tick, clear of the steps and of every ghost
