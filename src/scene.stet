@@ -36,6 +36,13 @@ pub fn draw(edit frame: Frame, game: Game) {
 }
 
 fn draw_lap(edit frame: Frame, game: Game) {
+  // Every ghost is drawn where it was on this tick of its lap, however many there are.
+  claim every ghost in game.ghosts {
+    any draw_body(_, at, _) returned _ { at == ghost.path[(game.trail.size - 1) % ghost.path.size] }
+  }
+
+  claim before draw_lamp(_, at, _) { at == game.lamp.spot }
+
   spot = game.climber.spot
   var picture = backdrop(frame, spot, headroom: 14)
   draw_doors(edit picture, is_open: game.taken_at is not none)
@@ -86,6 +93,12 @@ fn draw_title(edit frame: Frame) {
 
 // Each lamp lights up again as its own lap reaches it.
 fn draw_procession(edit frame: Frame, game: Game) {
+  claim every ghost in game.ghosts {
+    any draw_body(_, at, _) returned _ { at == ghost.path[game.replay_tick % ghost.path.size] }
+  }
+
+  claim any draw_body(_, at, _) returned _ { at == game.trail[game.replay_tick] }
+
   walkers = game.procession()
   highest = walkers.max_by(spot => spot.y) else panic("there's always one lap")
   var picture = backdrop(frame, highest, headroom: 2)
