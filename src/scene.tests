@@ -235,3 +235,32 @@ test "the procession shows every lap and every lamp on each tick, and then begin
     game.advance()
   }
 }
+
+test "a small screen has room for a jump over the climber, and an arrow for a lamp above that" {
+  var game = game_after(7)
+  game.steer(:stop)
+  for _ in 0..100 {
+    shot = Shot.of(game, (80, 10))
+    [(_, y)] = shot.places_of('▾') else panic("the climber is out of view")
+    expect y + 6 < 20
+
+    // Like any mark, the arrow shows only against open sky, so a passing ghost hides it.
+    x = place_of(game.lamp.spot).0 + 1
+    is_hidden = shot.figures().has((x, 18)) or shot.figures().has((x, 19))
+    expect shot.places_of('▲') == if is_hidden { [] } else { [(x, 18)] }
+    game.advance()
+  }
+
+  expect Shot.of(game).places_of('▲').is_empty()
+}
+
+test "on a small screen, the procession keeps its highest walker in view" {
+  var game = game_after(1)
+  game.steer(:stop)
+  while game.phase is :climbing { game.advance() }
+
+  // The lost lap stays by the first step, and the ghost is at the door.
+  for _ in 1..game.ghosts[0].path.size { game.advance() }
+  colors = Shot.of(game, (30, 6)).figures().values()
+  expect colors.count(color => color == Color.numbered(palette[0])) == 7 and not colors.has(white)
+}

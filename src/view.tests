@@ -56,7 +56,7 @@ test "the timer counts down from the first key" {
   player.press("", 10)
   expect player.screen().contains("Lap 1  20.0s")
   player.press("s", 30)
-  expect player.screen().contains("Lap 1  18.5s")
+  expect player.screen().contains("Lap 1  18.5s  {"━".repeat(37)}···")
 }
 
 // These keys can't finish a lap, since none of them runs to the right.
@@ -115,6 +115,18 @@ test "the hint counts down to the moment when its ghost is under the lamp" {
   player.press("", 2)
   expect player.screen().contains("Ghost 1 will be under the lamp in  0.0s.")
   expect player.app.game.ghosts[0].at(player.app.game.tick()).x == player.app.game.lamp.spot.x
+}
+
+test "the hint names the ghost that the lamp was hung for" {
+  var player = Player.new(), named = Set<Size>()
+  for _ in 0..6 {
+    expect bot.play_lap(edit player.app.game)
+    :head(index, _) = player.app.game.lamp.perch else panic("only the first lamp is over a step")
+    expect player.screen().contains("Ghost {index + 1} will be under the lamp")
+    named.add(index)
+  }
+
+  expect named.size > 1
 }
 
 test "a game can be drawn to its end on a screen of any size" {
