@@ -50,6 +50,7 @@ pub spec fn is_within_one_jump(lamp: Lamp, ghosts: [Ghost]) -> Bool {
 pub fn first(edit rng: Rng) -> Lamp {
   claim is_within_one_jump(result, []) and result.perch is :step
   claim result.height() == first_height
+  claim 2 * stair.step_width <= result.spot.x < stair.length - 2 * stair.step_width
 
   x = rng.between(2, stair.step_count - 3) * stair.step_width + (stair.step_width - body_width) / 2
   Lamp { spot: spot_above(x, first_height), perch: :step }

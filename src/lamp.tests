@@ -54,6 +54,13 @@ test "the next lamp goes over any steady head that's high enough, and over no ot
   expect seen == Set.of([(160, 32 + 124), (240, 48 + 124)])
 }
 
+test "a steady head counts only once it's past the first step" {
+  (x, lamp_x) = each((68, 240), (72, 72))
+  ghosts = [lingering(9, [(x, 16 + 70)]), lingering(2, [(240, 48 + 70)])]
+  var rng = random.new(1)
+  expect lamp_at(240, 48 + 100).next(ghosts, 1, edit rng).spot.x == lamp_x
+}
+
 test "if there's no such head, it goes over the place where the last lamp was taken" {
   ghosts = [lingering(1, [(0, 0), (8, 70), (80, 16)])]
   var rng = random.new(1)

@@ -2,6 +2,7 @@
 import sockets { FakeSignals }
 import system { FakeEnv, FakeLog, FakeStdin, FakeStdout }
 import unix { FakeTerminal }
+import extra/tui
 
 with Env = FakeEnv.new(),
   Log = FakeLog.new(),
@@ -46,6 +47,21 @@ test "a lap is won by real keys, and 20 seconds into the next one the timer wins
   began = Clock.monotonic()
   expect main() == 0
   expect Stdout.out.contains("You finished 1 lap") == (Clock.monotonic() - began > 32s)
+}
+
+test "--seed decides where the lamp hangs" {
+  run_as_written()
+  seed = each(1..=8)
+  Env.arguments = ["--seed", "{seed}"]
+  Stdin.after(1s, "q")
+  expect main() == 0
+
+  // Only the lamp has a chain, which is over its middle. The stair begins in column 4.
+  var screen = tui.Pane.new(80, 24, 0)
+  drawn = Stdout.out.cut_bytes("\x1b[?1049l").0
+  _ = screen.push(drawn)
+  line = screen.frame(0).text().lines().first_where(line => line.contains("┊")) else ""
+  expect line.char_list().find('┊') == 4 + App.new(seed).game.lamp.spot.x / 8 + 1
 }
 
 test "a seed has to be a number" {
