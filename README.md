@@ -19,14 +19,22 @@ The clock waits for your first move on each lap, so look before you go. A shadow
 Ghosts block and shove you from the side. A head lifts you when it jumps, but walks out from under you when it runs. So make ghosts that are easy to use: stand still for a moment, then jump on the spot, and a later you can ride that jump and jump again from its top. Lamps go over such places when they're high enough. If you miss a ghost, it comes round again.
 
 ## What's proved
-- Every tick of a lap is recorded, a finished lap becomes a ghost with exactly that recording, and no key or tick changes a ghost. A ghost's position on any tick is the recorded one, and so is each position in the procession.
-- Each lamp is within one jump's height of a step, or of a place that a ghost's head reaches within a lap's time. It's three pixels higher above the stairs than the last lamp.
-- A lap is finished when you're at the door and have touched its lamp, and only then. You're then back on the first step.
-- The game is over exactly when a lap has used up its 400 ticks.
-- You're never inside a step. Given the ghosts' moves for a tick, you don't fall through a head that was under your feet, and don't move into a ghost that was beside you.
+The numbers are those of the rules in NOTES.md. A proof covers the calls that return, so it doesn't rule out a crash.
+
+1. **Ghosts.** Every tick of a lap is recorded, a finished lap becomes a ghost with exactly that recording, and no key or tick changes a ghost. The code that draws a lap or the procession puts a body at every ghost's recorded position for that tick, however many there are. That proof stops at the position, before it's turned into pixels.
+2. **Reach.** Each lamp is within one jump's height of a step, or of a place that a ghost's head reaches within a lap's time. You can jump from any step or head that you've landed on, and a standing jump with no ghost in the way rises by exactly that height. It isn't proved, or promised, that you can get onto that head in time.
+3. **Height.** The first lamp is five pixels above the stairs, and each later one is three more.
+4. **Solid things.** You're never inside a step. On every tick, and for every ghost, even one that's going round, you don't fall through a head that was under your feet or move into a ghost that was beside you. Only the stair or a ghost that's really there stops or shoves you, where "there" allows for the pixel and a half that a ghost can fall in a tick. Given the ghosts' moves for a tick, a ghost beside you passes through only if you have nowhere to go, and you don't stand on air. These say nothing about a ghost that already overlaps you, or that you meet from below.
+5. **Laps.** A lap is finished when you're in the doorway and have touched its lamp, and only then. You're then back on the first step.
+6. **The timer.** The game is over exactly when a lap has used up its 400 ticks, and `r` can't start another before then. The procession then goes through every tick of every lap, in order, with the lost lap among them.
 
 ## What's only tested
-That a real jump rises by the height that lamps are placed by, how running, shoving and touching a lamp work, that the climber and the screen are given the right tick's ghosts, and all of the keys, drawing and real time. A bot that presses keys five times a second wins ten laps on each of three seeds, but nothing promises that the ghosts you leave make every lamp winnable. Indexes and arithmetic that aren't proved safe are checked as the game runs.
+- **The picture.** Tests read back the pixels of every ghost, lamp and climber on each tick of whole laps and processions, with up to twelve ghosts, and compare them with the recordings. Others check the steps, the door, the hint and scrolling.
+- **Keys and time.** Which key makes which move, that 400 ticks take 20 seconds, the rest after a lap, the status lines, `--seed`, and giving the terminal back.
+- **How it feels.** How fast you fall, early and late jumps, stopping on a head, which way you're shoved, and which of the allowed places gets the lamp.
+- **That it can be won.** A bot that presses keys five times a second wins ten laps on each of three seeds.
+
+Indexes and arithmetic that aren't proved safe are checked as the game runs.
 
 ## The code
 | In src/ | What it has |
