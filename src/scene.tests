@@ -181,7 +181,7 @@ test "the lamp's ghost has its number over it, and a shadow where it will be und
   expect times_numbered > path.size / 2
 }
 
-test "a small screen shows a part of the same scene, with the climber in it" {
+test "a small screen shows a part of the same scene, with the climber and room for a jump" {
   var game = game_after(7)
   for moves in bot.plan_lap(game) else panic("the bot is stuck") {
     shot = Shot.of(game, (30, 10))
@@ -193,7 +193,7 @@ test "a small screen shows a part of the same scene, with the climber in it" {
       if 0 <= place.0 < 30 and 0 <= place.1 < 20 { in_view[place] = color }
     }
 
-    expect shot.figures() == in_view
+    expect shot.figures() == in_view and y + 6 < 20
     for move in moves { game.steer(move) }
     for _ in 0..bot.ticks_per_turn { game.advance() }
   }
@@ -236,13 +236,11 @@ test "the procession shows every lap and every lamp on each tick, and then begin
   }
 }
 
-test "a small screen has room for a jump over the climber, and an arrow for a lamp above that" {
+test "an arrow points to a lamp that's above a small screen" {
   var game = game_after(7)
   game.steer(:stop)
   for _ in 0..100 {
     shot = Shot.of(game, (80, 10))
-    [(_, y)] = shot.places_of('▾') else panic("the climber is out of view")
-    expect y + 6 < 20
 
     // Like any mark, the arrow shows only against open sky, so a passing ghost hides it.
     x = place_of(game.lamp.spot).0 + 1
