@@ -72,7 +72,7 @@ table KeyPress | bytes: Str {
 test "the timer wins after exactly 20 seconds, whatever keys are pressed meanwhile" (
   keys: List<KeyPress>,
 ) {
-  var player = Player.new()
+  var player = Player.new((60, 4))  // Each run draws 800 frames, so they're small.
   player.press("s", 0)
   for tick in 0..400 {
     expect player.app.game.phase is :climbing and player.app.game.tick() == tick
