@@ -65,6 +65,20 @@ test "the climber can stand on the ghost of an earlier lap" {
   expect game.climber.spot.y == stair.body_height + 9
 }
 
+test "a jump from a head is a whole jump, even if the ghost takes off on the same tick" {
+  (run, x) = each((Move.stop, 0), (Move.right, 36))
+  var game = Game.new(1)
+  game.hop_to_top(waiting_ticks: 60)
+  game.steer(:jump)
+  for _ in 0..60 { game.advance() }
+
+  // The climber is on the ghost, which hops away to the right on its next tick.
+  game.steer(run)
+  game.steer(:jump)
+  for _ in 0..9 { game.advance() }
+  expect game.climber.spot == Spot { x, y: 32 + 45 }
+}
+
 test "any one of forty ghosts blocks the way, and can be stood upon" {
   var game = Game.new(1)
   game.ghosts = List.filled(40, Ghost.new([Spot { x: 552, y: 112 }]))
