@@ -95,6 +95,9 @@ pub fn Climber.advance(edit self, crowd: [Motion]) {
     @footing_ticks > 0
   }
 
+  // Nothing but a move ends the run of a climber who had footing.
+  claim if old @footing_ticks > 0 { @run == old @run }
+
   @take_off()
   x = x_after_run(@spot, @run.dx, crowd)
   support = highest_support(Spot { ..@spot, x }, crowd)
@@ -103,25 +106,41 @@ pub fn Climber.advance(edit self, crowd: [Motion]) {
   if y <= support { @land(is_on_head: support > stair.floor_under(x)) } else { @fly() }
 }
 
-// Where a standing jump tops out, with no ghost in the way. The game doesn't call this. It's here
-// to prove that `jump_height`, which lamps are hung by, is how high the climber really goes.
-pub fn Climber.top_of_jump(self) -> Spot {
-  claim if @footing_ticks > 0 { result.x == @spot.x and result.y == @spot.y + jump_height }
+// Where a standing jump tops out, given the ghosts' moves for each tick of its rise. The game
+// doesn't call this. It's here to prove that `jump_height`, which lamps are hung by, is how high
+// the climber really goes.
+pub fn Climber.top_of_jump(self, crowds: [List<Motion>]) -> Spot {
+  require crowds.size == jump_speed
+  proved require every crowd in crowds {
+    every ghost in crowd { is_one_move(ghost.from, ghost.to) }
+  }
+
+  // A ghost may lift a jump, but none cuts it short.
+  claim if @footing_ticks > 0 { result.y >= @spot.y + jump_height }
+
+  spec is_alone = every crowd in crowds { crowd.is_empty() }
+  claim if @footing_ticks > 0 and is_alone {
+    result.x == @spot.x and result.y == @spot.y + jump_height
+  }
 
   var jumper = copy self
   jumper.steer(:stop)
   jumper.steer(:jump)
-  jumper.advance([])
+  jumper.advance(crowds[0])
   for speed in reverse 1..jump_speed {
     invariant if @footing_ticks > 0 {
+      jumper.jump_ticks == 0
+        and jumper.rise_speed == speed - 1
+        and 2 * (@spot.y + jump_height - jumper.spot.y) <= speed * (speed - 1)
+    }
+
+    invariant if @footing_ticks > 0 and is_alone {
       jumper.spot.x == @spot.x
         and jumper.run is :still
-        and jumper.footing_ticks == 0
-        and jumper.rise_speed == speed - 1
         and 2 * (@spot.y + jump_height - jumper.spot.y) == speed * (speed - 1)
     }
 
-    jumper.advance([])
+    jumper.advance(crowds[jump_speed - speed])
   }
 
   jumper.spot
