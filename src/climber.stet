@@ -98,12 +98,17 @@ pub fn Climber.advance(edit self, crowd: [Motion]) {
   // Nothing but a move ends the run of a climber who had footing.
   claim if old @footing_ticks > 0 { @run == old @run }
 
+  had_footing = @footing_ticks > 0
   @take_off()
   x = x_after_run(@spot, @run.dx, crowd)
   support = highest_support(Spot { ..@spot, x }, crowd)
   y = @spot.y + @rise_speed
   @spot = Spot { x, y: max(y, support) }
-  if y <= support { @land(is_on_head: support > stair.floor_under(x)) } else { @fly() }
+  if y > support { return @fly() }
+
+  // A head is narrow, and a player who flew onto one couldn't stop in time.
+  if support > stair.floor_under(x) and not had_footing { @run = :still }
+  @land()
 }
 
 // Where a standing jump tops out, given the ghosts' moves for each tick of its rise. The game
@@ -199,10 +204,9 @@ fn Climber.take_off(edit self) {
   }
 }
 
-fn Climber.land(edit self, is_on_head: Bool) {
-  // A head is narrow, and a player couldn't stop in time.
-  if is_on_head and @footing_ticks == 0 { @run = :still }
-  @rise_speed = 0
+// A head that catches up with a jump leaves the rest of that jump, since it may soon move away.
+fn Climber.land(edit self) {
+  @rise_speed = max(@rise_speed - 1, 0)
   @footing_ticks = grace_ticks
 }
 
