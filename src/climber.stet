@@ -79,11 +79,13 @@ pub fn Climber.advance(edit self, crowd: [Motion]) {
     every shift in [-stride, 0, stride] { not has_room(old @spot, old @spot.x + shift, crowd) }
   }
 
-  // Nobody stands on thin air. A climber who's on neither a step nor a head is in flight.
+  // Nobody stands on thin air. A climber who's on neither a step nor a head is in flight, and is
+  // pulled down until they fall as fast as anyone can.
+  spec takes_off = old @jump_ticks > 0 and old @footing_ticks > 0
+  spec speed = if takes_off { jump_speed } else { old @rise_speed }
   claim @spot.y == stair.floor_under(@spot.x)
     or crowd.any(ghost => (@spot.x - ghost.to.x).abs() < body_width and @spot.y == ghost.to.head())
-    or @spot.y == old @spot.y + old @rise_speed
-    or (old @jump_ticks > 0 and old @footing_ticks > 0 and @spot.y == old @spot.y + jump_speed)
+    or (@spot.y == old @spot.y + speed and (@rise_speed < speed or @rise_speed == -12))
 
   // Whoever is on a step or a head can jump from it.
   claim if @spot.y == stair.floor_under(@spot.x)
