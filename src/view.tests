@@ -117,6 +117,33 @@ test "the hint counts down to the moment when its ghost is under the lamp" {
   expect player.app.game.ghosts[0].at(player.app.game.tick()).x == player.app.game.lamp.spot.x
 }
 
+// Hops to the right until the climber is at `x`, or the lap has ended.
+fn Player.hop_to(edit self, x: Int) {
+  @press("d ", 1)
+  while @app.game.phase is :climbing and @app.game.climber.spot.x < x { @press("d ", 1) }
+}
+
+test "the countdown stays at zero while its ghost stands under the lamp" {
+  var player = Player.new()
+  player.hop_to(120)
+  player.press("s", 160)
+  player.hop_to(600)
+  player.press("", 15)
+  player.press("s", each(60, 140))
+  expect player.app.game.ghosts[0].at(player.app.game.tick()) == Spot { x: 120, y: 16 }
+  expect player.app.game.lamp.spot == Spot { x: 120, y: 80 }
+  expect player.screen().contains("Ghost 1 will be under the lamp in  0.0s.")
+}
+
+test "the hint doesn't promise a ghost that the timer will beat" {
+  var player = Player.new()
+  player.press("s", 200)
+  player.hop_to(600)
+  player.press("", 15)
+  player.press("s", 360)
+  expect player.screen().lines()[1].trim() == "Ghost 1 won't be under the lamp again in time."
+}
+
 test "the hint names the ghost that the lamp was hung for" {
   var player = Player.new(), named = Set<Size>()
   for _ in 0..6 {
