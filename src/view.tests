@@ -144,6 +144,50 @@ test "the hint doesn't promise a ghost that the timer will beat" {
   expect player.screen().lines()[1].trim() == "Ghost 1 won't be under the lamp again in time."
 }
 
+// Stands still for a whole lap, and then sets each tick's hint beside what really came next.
+fn Player.check_hints(edit self) {
+  :head(index, _) = @app.game.lamp.perch else panic("only the first lamp is over a step")
+  lamp = copy @app.game.lamp.spot
+  var hints = List<Text>(), sightings = List<Bool>()
+  @app.game.steer(:stop)
+  while @app.game.phase is :climbing and @app.game.taken_at is none {
+    ghost = @app.game.ghosts[index].at(@app.game.tick())
+    sightings.push(ghost.x == lamp.x and (lamp.y - ghost.y - 32).abs() <= 45)
+    hints.push(@screen().lines()[1].trim())
+    @app.game.advance()
+  }
+
+  expect hints.size == 400
+  for tick, hint in hints {
+    expect hint
+      == if sightings[tick..].find(true) is some(ticks) {
+        tenths = (ticks + 1) / 2
+        wait = "{tenths / 10}.{tenths % 10}s"
+        "Ghost {index + 1} will be under the lamp in {wait.pad_start(5)}."
+      } else {
+        "Ghost {index + 1} won't be under the lamp again in time."
+      }
+  }
+}
+
+test "the hint says when its ghost is next under the lamp, however that lap dawdled" (
+  place: u8,
+  dawdles: List<(KeyPress, u8)>,
+) {
+  var player = Player.new((60, 4))
+  player.hop_to(Int(place) * 2)
+  player.press("s", 0)
+  for (key, ticks) in dawdles.first_items(6) { player.press(key.bytes, ticks % 32) }
+  player.hop_to(600)
+  player.check_hints()
+}
+
+test "the hint is right about a lamp that only a jumping ghost gets near" {
+  var player = Player.new((60, 4))
+  for _ in 0..each(3, 6) { expect bot.play_lap(edit player.app.game) }
+  player.check_hints()
+}
+
 test "the hint names the ghost that the lamp was hung for" {
   var player = Player.new(), named = Set<Size>()
   for _ in 0..6 {
