@@ -25,6 +25,7 @@
 - The first lamp is 5 pixels above its step, and each later one is 3 more. A body is 4 pixels tall, and a jump lifts it by about 5½.
 - "Within one jump" means straight above or below the step or the head, by no more than a jump lifts the feet.
 - Each later lamp goes over a ghost that's past the first step, is high enough, and hasn't moved sideways for eight ticks, at random among all such ticks. If there's none, it goes over the place where the last lamp was taken.
+- The countdown is to the next tick on which the lamp's ghost is straight in line with the lamp and within one jump of it, and stays at zero while it's there. The shadow shows just one such place.
 - The procession includes the lap that the timer beat. It lasts as long as that lap, and then begins again.
 - `r` works only once the game is over. The best score lasts until you quit, and nothing is saved.
 - For three quarters of a second after a lap, moves are ignored, so that leftover keys don't start the next one.

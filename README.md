@@ -16,7 +16,7 @@ A game for the terminal. The top of this staircase puts you back on its first st
 
 The clock waits for your first move on each lap, so look before you go. A shadow and a countdown show where and when a ghost will be under the lamp.
 
-Ghosts block and shove you from the side. A head lifts you when it jumps, but walks out from under you when it runs. So make ghosts that are easy to use: stand still for a moment, then jump on the spot, and a later you can ride that jump and jump again from its top. Lamps go over such places when they're high enough. If you miss a ghost, it comes round again.
+Ghosts block and shove you from the side. A head lifts you when it jumps, but walks out from under you when it runs. So make ghosts that are easy to use: stand still for a moment, then jump on the spot, and a later you can ride that jump and jump again from its top. Lamps go over such places when they're high enough. If you miss a ghost, it comes round again, and the countdown says if that will be too late.
 
 ## What's proved
 The numbers are those of the rules in NOTES.md. A proof covers the calls that return, so it doesn't rule out a crash.

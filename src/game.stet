@@ -85,6 +85,15 @@ pub fn Game.new(seed: Int) -> Game {
 // How many ticks of this lap have passed.
 pub fn Game.tick(self) -> Size { @trail.size - 1 }
 
+// How many ticks it is until this ghost is next under the lamp, or none if the timer wins first.
+pub fn Game.ticks_until_under_lamp(self, ghost: Ghost) -> Size? {
+  for tick in @tick()..lap_ticks {
+    if @lamp.is_in_reach_of(ghost.at(tick)) { return tick - @tick() }
+  }
+
+  none
+}
+
 pub fn Game.steer(edit self, move: Move) {
   claim @ghosts == old @ghosts and @trail == old @trail and @lamp == old @lamp
 

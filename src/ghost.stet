@@ -33,13 +33,7 @@ pub fn Ghost.motion_after(self, tick: Size) -> Motion {
   Motion { from: if is_going_round { to } else { @at(tick) }, to }
 }
 
-// How many ticks after `now` the ghost is next at this position of its path.
-pub fn Ghost.ticks_until(self, position: Size, now: Size) -> Size {
-  (position - now).floor_mod(@path.size)
-}
-
 test "a ghost goes round and round" {
   ghost = Ghost.new([Spot { x: 0, y: 0 }, Spot { x: 4, y: 9 }, Spot { x: 8, y: 17 }])
   expect List.filled_by(7, tick => ghost.at(tick).x) == [0, 4, 8, 0, 4, 8, 0]
-  expect List.filled_by(4, now => ghost.ticks_until(1, now)) == [1, 0, 2, 1]
 }

@@ -34,6 +34,11 @@ pub fn Lamp.is_touched_from(self, body: Spot) -> Bool {
     and @spot.y <= body.head()
 }
 
+// Whether this body is straight in line with the lamp, with its head within one jump of it.
+pub fn Lamp.is_in_reach_of(self, body: Spot) -> Bool {
+  body.x == @spot.x and (@spot.y - body.head()).abs() <= jump_height
+}
+
 // The spec's rule. The jump is measured from the perch to the feet, so there's a body to spare.
 pub spec fn is_within_one_jump(lamp: Lamp, ghosts: [Ghost]) -> Bool {
   match lamp.perch {
@@ -82,10 +87,9 @@ fn choices(ghosts: [Ghost], height: Int) -> List<Lamp> {
   var lamps = List<Lamp>()
   for index, ghost in ghosts {
     for tick, body in ghost.path {
-      spot = spot_above(body.x, height)
-      is_in_reach = (spot.y - body.head()).abs() <= jump_height
-      if is_in_reach and body.x >= stair.step_width and is_steady(ghost, tick) {
-        lamps.push(Lamp { spot, perch: :head(index, tick) })
+      lamp = Lamp { spot: spot_above(body.x, height), perch: :head(index, tick) }
+      if lamp.is_in_reach_of(body) and body.x >= stair.step_width and is_steady(ghost, tick) {
+        lamps.push(lamp)
       }
     }
   }

@@ -77,13 +77,17 @@ fn show_advice(game: Game) {
     _ if game.taken_at is not none =>
       ("The door is open! Leave a jump for later, and get to the top.", :usual)
     (_, :step) => ("Jump for the lamp, and then get to the door at the top.", :usual)
-    (_, :head(index, tick)) => {
-      wait = seconds(game.ghosts[index].ticks_until(tick, game.tick()))
-      ("Ghost {index + 1} will be under the lamp in {wait.pad_start(5)}.", scene.ghost_color(index))
-    }
+    (_, :head(index, _)) => (countdown(game, index), scene.ghost_color(index))
   }
 
   ui.label(text, style: Style { color }, align: :center)
+}
+
+fn countdown(game: Game, index: Size) -> Text {
+  match game.ticks_until_under_lamp(game.ghosts[index]) {
+    some(ticks) => "Ghost {index + 1} will be under the lamp in {seconds(ticks).pad_start(5)}."
+    none => "Ghost {index + 1} won't be under the lamp again in time."
+  }
 }
 
 fn key_help(phase: Phase) -> Text {
