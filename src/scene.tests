@@ -252,6 +252,11 @@ test "an arrow points to a lamp that's above a small screen" {
   expect Shot.of(game).places_of('▲').is_empty()
 }
 
+test "the shadow doesn't hide the arrow to the eleventh lamp, on a terminal of 80 by 24" {
+  game = game_after(10)
+  expect Shot.of(game, (80, 21)).places_of('▲') == [(place_of(game.lamp.spot).0 + 1, 40)]
+}
+
 test "on a small screen, the procession keeps its highest walker in view" {
   var game = game_after(1)
   game.steer(:stop)
