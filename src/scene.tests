@@ -236,16 +236,21 @@ test "the procession shows every lap and every lamp on each tick, and then begin
   }
 }
 
-test "an arrow points to a lamp that's above a small screen" {
+test "a lamp is in view or has an arrow, on a screen of any height and whatever passes by" {
   var game = game_after(7)
+  (x, y) = place_of(game.lamp.spot)
   game.steer(:stop)
   for _ in 0..100 {
-    shot = Shot.of(game, (80, 10))
+    // The climber stays on the first step, so none of these screens scrolls.
+    for rows in 6..=21 {
+      shot = Shot.of(game, (80, rows))
+      if y < 2 * rows {
+        expect shot.pixels.get((x + 1, y)) == gold and shot.places_of('▲').is_empty()
+      } else {
+        expect shot.places_of('▲') == [(x + 1, 2 * rows - 2)]
+      }
+    }
 
-    // Like any mark, the arrow shows only against open sky, so a passing ghost hides it.
-    x = place_of(game.lamp.spot).0 + 1
-    is_hidden = shot.figures().has((x, 18)) or shot.figures().has((x, 19))
-    expect shot.places_of('▲') == if is_hidden { [] } else { [(x, 18)] }
     game.advance()
   }
 
