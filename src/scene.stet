@@ -185,7 +185,8 @@ fn draw_doors(edit picture: Picture, is_open: Bool) {
   picture.sprite(to_pixels(stair.last_x) - 1, top, shape, color)
 }
 
-// A lamp that's too high to see is shown by an arrow at the top of the screen.
+// A lamp that's too high to see is shown by an arrow at the top of the screen, which covers any
+// ghost or shadow that's there.
 fn draw_lamp(edit picture: Picture, spot: Spot, tick: Size) {
   (x, y) = (to_pixels(spot.x), to_pixels(spot.y))
   for chain in y + 3..picture.top() { picture.mark(x + 1, chain, "┊", :numbered(240)) }
@@ -194,7 +195,7 @@ fn draw_lamp(edit picture: Picture, spot: Spot, tick: Size) {
   picture.mark(x + 1 - spread, y, "(", glow_color)
   picture.mark(x + 1 + spread, y, ")", glow_color)
 
-  if y >= picture.top() { picture.mark(x + 1, picture.top() - 1, "▲", lamp_color) }
+  if y >= picture.top() { picture.badge(x + 1, picture.top() - 1, "▲", lamp_color) }
 }
 
 fn draw_body(edit picture: Picture, spot: Spot, color: Color) {
