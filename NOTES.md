@@ -19,7 +19,7 @@
 - A ghost that goes round is solid on the first step from the tick on which it appears there, and is no longer at the door. If it appears where you are, it overlaps you.
 - You can jump up through a ghost from below, and one can fall through you from above. Whether it's beside you, over you or under you is judged at the start of each tick.
 - A head that catches up with your jump lifts you, gives you footing and stops your run, as any landing on a head does. You keep the rest of that jump.
-- A jump still works if its key is up to four ticks early for a landing, or late for an edge.
+- A jump still works if its key is up to three ticks early for a landing, or late for an edge.
 - The door is 6 pixels high. You're at it when you're against the end of the top step with your feet below its lintel, so a lap doesn't end in the sky above it.
 - Reaching the door on the timer's last tick counts.
 - The first lamp is 5 pixels above its step, and each later one is 3 more. A body is 4 pixels tall, and a jump lifts it by about 5½.

@@ -10,7 +10,8 @@ const jump_speed = 9
 pub const jump_height = 45
 const max_fall_speed = 12
 
-// A jump still works if its key is this many ticks early for a landing, or late for an edge.
+// A jump's key, and the footing for it, each last this many ticks. The first of those is on time,
+// so a key can be three ticks early for a landing, or late for an edge.
 const grace_ticks = 4
 
 // A terminal doesn't say when a key is released, so a run goes on until another move ends it.
