@@ -5,6 +5,10 @@
 - **What does a ghost do when its lap is over and yours isn't?** Here the stair is endless for it too, so it's back on the first step on the next tick, and repeats its lap.
 - **What if a ghost walks into you?** It can't give way, so it shoves you. If you have nowhere to go, it passes through you.
 - **Must every lamp be winnable?** Here a lamp is within one jump of a head, as the spec says. Whether you can get onto that head in time depends on the laps that you left.
+- **Should a ghost that you already overlap block you?** Here it doesn't, however little you overlap. So if you run under a jumping ghost just as it comes down, you can walk on through it after it has landed. It could instead stop you from going further in, but then ghosts would also get in your way as you all leave the first step.
+- **May a lamp hang below its ghost's head?** Here it may, by up to a jump, which happens when a lap has climbed higher than it needed to. You then take it by dropping onto it and not by jumping, though the hint still says "under the lamp". Lamps could instead go only where a jump from the head touches them.
+- **How small a terminal has to work?** Here one under 72 columns scrolls, with no arrow to a lamp that's off to one side, and on a short one the title can cover the first lamp until you move. The game could instead point sideways too, or ask for 80 by 24.
+- **Must the whole procession be in view at once?** Here the screen follows the highest walker, so at 80 by 24 the lowest ones are sometimes out of view after about ten laps. It could instead shrink the picture.
 
 ## Rules that must always hold
 1. A ghost is exactly where I was on that tick of its lap, whatever happens around it, and every lap that I finish leaves one.
@@ -26,6 +30,7 @@
 - "Within one jump" means straight above or below the step or the head, by no more than a jump lifts the feet.
 - Each later lamp goes over a ghost that's past the first step, is high enough, and hasn't moved sideways for eight ticks, at random among all such ticks. If there's none, it goes over the place where the last lamp was taken.
 - The countdown is to the next tick on which the lamp's ghost is straight in line with the lamp and within one jump of it, and stays at zero while it's there. The shadow shows just one such place.
+- A lamp that's above the screen has an arrow in the top row, which no ghost hides during a lap.
 - The procession includes the lap that the timer beat. It lasts as long as that lap, and then begins again.
 - `r` works only once the game is over. The best score lasts until you quit, and nothing is saved.
 - For three quarters of a second after a lap, moves are ignored, so that leftover keys don't start the next one.

@@ -22,14 +22,14 @@ Ghosts block and shove you from the side. A head lifts you when it jumps, but wa
 The numbers are those of the rules in NOTES.md. A proof covers the calls that return, so it doesn't rule out a crash.
 
 1. **Ghosts.** Every tick of a lap is recorded, a finished lap becomes a ghost with exactly that recording, and no key or tick changes a ghost. The code that draws a lap or the procession puts a body at every ghost's recorded position for that tick, however many there are. That proof stops at the position, before it's turned into pixels.
-2. **Reach.** Each lamp is within one jump's height of a step, or of a place that a ghost's head reaches within a lap's time. Any step or head that you land on gives you footing, and a standing jump from there rises by exactly that height if there are no ghosts, and by at least that height whatever they do. How high a jumping ghost lifts its rider is only tested. Nothing promises that you can get onto a head in time.
+2. **Reach.** Each lamp is within one jump's height above a step, or above or below a place that a ghost's head reaches within a lap's time. Any step or head that you land on gives you footing, and a standing jump from there rises by exactly that height if there are no ghosts, and by at least that height whatever they do. How high a jumping ghost lifts its rider is only tested. Nothing promises that you can get onto a head in time.
 3. **Height.** The first lamp is five pixels above the stairs, and each later one is three more.
 4. **Solid things.** You're never inside a step. On every tick, and for every ghost, even one that's going round, you don't fall through a head that was under your feet or move into a ghost that was beside you. Only the stair or a ghost that's really there stops or shoves you, where "there" allows for the pixel and a half that a ghost can fall in a tick. Given the ghosts' moves for a tick, a ghost beside you passes through only if you have nowhere to go, and you don't stand on air. These say nothing about a ghost that already overlaps you, or that you meet from below.
 5. **Laps.** A lap is finished when you're in the doorway and have touched its lamp, and only then. You're then back on the first step.
 6. **The timer.** The game is over exactly when a lap has used up its 400 ticks, and `r` can't start another before then. The procession then goes through every tick of every lap, in order, with the lost lap among them.
 
 ## What's only tested
-- **The picture.** Tests read back the pixels of every ghost, lamp and climber on each tick of whole laps and processions, with up to twelve ghosts, and compare them with the recordings. Others check the steps, the door, the hint and scrolling.
+- **The picture.** Tests read back the pixels of every ghost, lamp and climber on each tick of whole laps and processions, with up to twelve ghosts, and compare them with the recordings. Others check the steps, the door, the hint's shadow, the arrow to a high lamp and scrolling. The countdown is compared with what its ghost really does, on every tick of a lap.
 - **Keys and time.** Which key makes which move, that 400 ticks take 20 seconds, the rest after a lap, the status lines, `--seed`, and giving the terminal back.
 - **How it feels.** How fast you fall, early and late jumps, stopping on a head, which way you're shoved, and which of the allowed places gets the lamp.
 - **That it can be won.** A bot that presses keys five times a second wins ten laps on each of three seeds.
