@@ -1,14 +1,9 @@
 # Notes
 
 ## Open questions about the spec
-- **Must the lamp be taken?** The spec only implies it. Here the door at the top stays shut until it is.
-- **What does a ghost do when its lap is over and yours isn't?** Here the stair is endless for it too, so it's back on the first step on the next tick, and repeats its lap.
-- **What if a ghost walks into you?** It can't give way, so it shoves you. If you have nowhere to go, it passes through you.
-- **Must every lamp be winnable?** Here a lamp is within one jump of a head, as the spec says. Whether you can get onto that head in time depends on the laps that you left.
 - **Should a ghost that you already overlap block you?** Here it doesn't, however little you overlap. So if you run under a jumping ghost just as it comes down, you can walk on through it after it has landed. It could instead stop you from going further in, but then ghosts would also get in your way as you all leave the first step.
 - **May a lamp hang below its ghost's head?** Here it may, by up to a jump, which happens when a lap has climbed higher than it needed to. You then take it by dropping onto it and not by jumping, though the hint still says "under the lamp". Lamps could instead go only where a jump from the head touches them.
 - **How small a terminal has to work?** Here one under 72 columns scrolls, with no arrow to a lamp that's off to one side, and on a short one the title can cover the first lamp until you move. The game could instead point sideways too, or ask for 80 by 24.
-- **Must the whole procession be in view at once?** Here the screen follows the highest walker, so at 80 by 24 the lowest ones are sometimes out of view after about ten laps. It could instead shrink the picture.
 
 ## Rules that must always hold
 1. A ghost is exactly where I was on that tick of its lap, whatever happens around it, and every lap that I finish leaves one.
@@ -19,6 +14,11 @@
 6. The game ends when the lap timer runs out, and never sooner. Then all of my laps are replayed together.
 
 ## Other rules
+- The lamp must be taken to open the door.
+- A ghost repeats its lap when it ends, and is back on the first step on the next tick.
+- A ghost that walks into you shoves you, and passes through if you have nowhere to go.
+- A lamp is within one jump of a head, with no promise that you can get onto that head in time.
+- The procession's screen follows the highest walker.
 - A ghost that already overlaps you doesn't block you until you've parted, since every lap starts from the same spot.
 - A ghost that goes round is solid on the first step from the tick on which it appears there, and is no longer at the door. If it appears where you are, it overlaps you.
 - You can jump up through a ghost from below, and one can fall through you from above. Whether it's beside you, over you or under you is judged at the start of each tick.

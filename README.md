@@ -1,6 +1,6 @@
 # The Crowded Endless Stair
 
-A game for the terminal. The top of this staircase puts you back on its first step, beside a ghost of every lap that you've finished. On each lap you have 20 seconds to take the lamp, which opens the door at the top, and to get through that door. Every lamp hangs higher than the last, and soon only the ghosts' heads will get you there. When the timer wins, the whole procession is replayed together.
+A game for the terminal. The top of this staircase puts you back on its first step, beside a ghost of every lap that you've finished. On each lap you have 20 seconds to take the lamp, which opens the door at the top, and to get through that door. Every lamp hangs higher than the last, and soon only the ghosts' heads will get you there. When the timer wins, the whole procession is replayed together. The screen follows its highest walker, so the lowest can then be out of view.
 
     stet build
     tmp/main              # 80 by 24 shows the whole stair, and a smaller terminal scrolls
