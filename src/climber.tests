@@ -133,6 +133,51 @@ test "a ghost passes through a climber who's pinned against another ghost" {
   expect climber.play(move, 1, [walking(0, 4), standing_at(48, 0)]) == [Spot { x: 24, y: 0 }]
 }
 
+// A ghost at 96 on the second step jumps once, and is level with that step again after 15 ticks.
+// This is a climber who has run under it, and is at `x` by then, on the tick when it has landed.
+fn running_under_jump(x: Int) -> Climber {
+  var jumper = Climber { spot: Spot { x: 96, y: 16 } }
+  var runner = Climber { spot: Spot { x: 52, y: 16 } }
+  jumper.steer(:jump)
+  for tick in 0..19 {
+    if tick == 15 - (x - 52) / 4 { runner.steer(:right) }
+    if tick == 15 { expect runner.spot.x == x and jumper.spot.y == 16 + 30 }
+    from = jumper.spot
+    jumper.advance([])
+    runner.advance([Motion { from, to: jumper.spot }])
+  }
+
+  expect jumper.spot == Spot { x: 96, y: 16 }
+  runner
+}
+
+test "a ghost that lands on half of a runner or less blocks the way, and on more it doesn't" {
+  (x, end) = each((76, 76), (80, 80), (84, 84), (88, 120))
+  var runner = running_under_jump(x)
+  _ = runner.play(:right, 100, [standing_at(96, 16)])
+  expect runner.spot == Spot { x: end, y: 16 }
+}
+
+test "a climber who's a little way into a ghost can stand, back away or jump onto it" {
+  (x, crowd) = (each(76, 84), [standing_at(96, 16)])
+  var stander = running_under_jump(x), backer = running_under_jump(x)
+  expect stander.play(:stop, 10, crowd).all(spot => spot == Spot { x, y: 16 })
+  expect backer.play(:left, 1, crowd) == [Spot { x: x - 4, y: 16 }]
+  _ = stander.play(:jump, 30, crowd)
+  expect stander.spot == Spot { x, y: 16 + 32 }
+}
+
+test "a ghost shoves a climber who's a pixel into it, and the overlap stays at a pixel" {
+  (x, dx) = each((20, 4), (28, -4))
+  var climber = Climber { spot: Spot { x, y: 0 } }, ghost_x = x - 4 * dx
+  climber.advance([standing_at(ghost_x, 0)])
+  for _ in 0..3 {
+    climber.advance([walking(ghost_x, ghost_x + dx)])
+    ghost_x += dx
+    expect climber.spot == Spot { x: ghost_x + 4 * dx, y: 0 }
+  }
+}
+
 // The tick on which a ghost leaves the door, and is back on the first step.
 fn going_round() -> Motion {
   Ghost.new([stair.start, Spot { x: 548, y: 112 }, Spot { x: 552, y: 112 }]).motion_after(2)

@@ -65,6 +65,18 @@ test "the climber can stand on the ghost of an earlier lap" {
   expect game.climber.spot.y == stair.body_height + 9
 }
 
+test "a lap with the same moves as a ghost's leaves the first step with it, and isn't held back" {
+  var game = Game.new(1)
+  game.hop_to_top()
+  expect game.ghosts[0].path[1].x == 4
+  for spot in copy game.ghosts[0].path[1..game.ghosts[0].path.size - 1] {
+    game.steer(:right)
+    game.steer(:jump)
+    game.advance()
+    expect game.climber.spot == spot
+  }
+}
+
 test "a jump from a head is a whole jump, even if the ghost takes off on the same tick" {
   (run, x) = each((Move.stop, 0), (Move.right, 36))
   var game = Game.new(1)
