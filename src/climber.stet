@@ -39,6 +39,9 @@ pub spec fn is_one_move(from: Spot, to: Spot) -> Bool {
   (to.x - from.x).abs() <= 4 and -12 <= to.y - from.y <= 9
 }
 
+// How far two bodies overlap sideways. Half a body is 12.
+pub spec fn overlap(x: Int, other_x: Int) -> Int { max(min(x, other_x) + 24 - max(x, other_x), 0) }
+
 // Where the climber's run leads on the next tick, if nothing is in the way.
 pub spec fn Climber.aim(self) -> Int { @spot.x + @run.dx }
 
@@ -66,11 +69,11 @@ pub fn Climber.advance(edit self, crowd: [Motion]) {
     }
   }
 
-  // Nobody moves into a ghost that was beside them.
+  // Nobody moves deeper into a ghost that was level with them, and overlapped half of them or less.
   claim every ghost in crowd {
     if (old @spot.y - ghost.from.y).abs() < body_height
-        and (old @spot.x - ghost.from.x).abs() >= body_width {
-      @spot.x == old @spot.x or (@spot.x - ghost.to.x).abs() >= body_width
+        and overlap(old @spot.x, ghost.from.x) <= 12 {
+      @spot.x == old @spot.x or overlap(@spot.x, ghost.to.x) <= overlap(old @spot.x, ghost.from.x)
     }
   }
 
@@ -78,6 +81,11 @@ pub fn Climber.advance(edit self, crowd: [Motion]) {
   claim if has_room(old @spot, (old self).aim(), crowd) { @spot.x == (old self).aim() }
   claim if not has_room(old @spot, @spot.x, crowd) {
     every shift in [-stride, 0, stride] { not has_room(old @spot, old @spot.x + shift, crowd) }
+  }
+
+  // Nobody is shoved, or pushed out of a ghost, who has room to stay where they are.
+  claim if has_room(old @spot, old @spot.x, crowd) {
+    @spot.x == old @spot.x or @spot.x == (old self).aim()
   }
 
   // Nobody stands on thin air. A climber who's on neither a step nor a head is in flight, and is
@@ -154,13 +162,13 @@ pub fn Climber.top_of_jump(self, crowds: [List<Motion>]) -> Spot {
   jumper.spot
 }
 
-// Whether a climber at `spot` can be at `x` after this tick, clear of the steps and of every ghost
-// that was beside them.
+// Whether a climber at `spot` can be at `x` after this tick, clear of the steps, and no deeper in
+// any ghost that was level with them and overlapped half of them or less.
 spec fn has_room(spot: Spot, x: Int, crowd: [Motion]) -> Bool {
   0 <= x <= stair.last_x and spot.y >= stair.floor_under(x) and every ghost in crowd {
     (spot.y - ghost.from.y).abs() >= body_height
-      or (spot.x - ghost.from.x).abs() < body_width
-      or (x - ghost.to.x).abs() >= body_width
+      or overlap(spot.x, ghost.from.x) > 12
+      or overlap(x, ghost.to.x) <= overlap(spot.x, ghost.from.x)
   }
 }
 

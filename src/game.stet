@@ -1,6 +1,6 @@
 // The laps, their lamps, the timer and the ghosts that the laps leave behind.
 import random { Rng }
-import ./climber { Climber, Move, is_one_move }
+import ./climber { Climber, Move, is_one_move, overlap }
 import ./ghost { Ghost }
 import ./lamp { Lamp, first_height, is_within_one_jump }
 import ./stair { Spot, body_height, body_width }
@@ -191,17 +191,18 @@ spec fn Game.latest_spot(self) -> Spot {
 }
 
 // Whether the ghost with this path was solid to a climber who went from `was` to `now` on this
-// tick. Feet that were over its head are still over it, and a climber who was beside it hasn't
-// moved in.
+// tick. Feet that were over its head are still over it, and a climber who was level with it, and no
+// more than half inside it, hasn't moved deeper in.
 spec fn is_solid(path: [Spot], tick: Int, was: Spot, now: Spot) -> Bool {
   if path.is_empty() or tick < 0 { return false }
   position = tick % path.size
   before = path[max(position - 1, 0)]
   after = path[position]
   was_over = was.y >= before.y + body_height
-  was_beside = (was.y - before.y).abs() < body_height and (was.x - before.x).abs() >= body_width
-  (now.x - after.x).abs() >= body_width
-    or ((not was_over or now.y >= after.y + body_height) and (not was_beside or now.x == was.x))
+  was_beside = (was.y - before.y).abs() < body_height and overlap(was.x, before.x) <= 12
+  is_deeper = overlap(now.x, after.x) > overlap(was.x, before.x)
+  (not was_over or overlap(now.x, after.x) == 0 or now.y >= after.y + body_height)
+    and (not was_beside or not is_deeper or now.x == was.x)
 }
 
 fn Game.climb(edit self) {
