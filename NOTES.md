@@ -1,7 +1,6 @@
 # Notes
 
 ## Open questions about the spec
-- **Should a ghost that you already overlap block you?** Here it doesn't, however little you overlap. So if you run under a jumping ghost just as it comes down, you can walk on through it after it has landed. It could instead stop you from going further in, but then ghosts would also get in your way as you all leave the first step.
 - **May a lamp hang below its ghost's head?** Here it may, by up to a jump, which happens when a lap has climbed higher than it needed to. You then take it by dropping onto it and not by jumping, though the hint still says "under the lamp". Lamps could instead go only where a jump from the head touches them.
 - **How small a terminal has to work?** Here one under 72 columns scrolls, with no arrow to a lamp that's off to one side, and on a short one the title can cover the first lamp until you move. The game could instead point sideways too, or ask for 80 by 24.
 
@@ -9,7 +8,7 @@
 1. A ghost is exactly where I was on that tick of its lap, whatever happens around it, and every lap that I finish leaves one.
 2. Each lamp is within one jump of a step, or of a place that a ghost's head really reaches before the timer runs out.
 3. Each lamp hangs higher above the stairs than the last.
-4. I can't walk into a ghost from the side, and I never fall through a head or a step.
+4. I never get deeper into a ghost that's level with me and overlaps me by half a body or less, unless it walks through me when I have nowhere to go. I never fall through a head or a step.
 5. A lap counts only when I reach the top with its lamp, and then I'm back on the first step.
 6. The game ends when the lap timer runs out, and never sooner. Then all of my laps are replayed together.
 
@@ -19,7 +18,8 @@
 - A ghost that walks into you shoves you, and passes through if you have nowhere to go.
 - A lamp is within one jump of a head, with no promise that you can get onto that head in time.
 - The procession's screen follows the highest walker.
-- A ghost that already overlaps you doesn't block you until you've parted, since every lap starts from the same spot.
+- A ghost that's level with you, and overlaps you by a pixel and a half or less, blocks and shoves you at that depth. It doesn't push you out, so you can stand, jump or back away.
+- A deeper overlap doesn't block, since every lap starts from the same spot.
 - A ghost that goes round is solid on the first step from the tick on which it appears there, and is no longer at the door. If it appears where you are, it overlaps you.
 - You can jump up through a ghost from below, and one can fall through you from above. Whether it's beside you, over you or under you is judged at the start of each tick.
 - A head that catches up with your jump lifts you, gives you footing and stops your run, as any landing on a head does. You keep the rest of that jump.

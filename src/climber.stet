@@ -174,14 +174,20 @@ spec fn has_room(spot: Spot, x: Int, crowd: [Motion]) -> Bool {
 
 fn are_in_line(x: Int, other_x: Int) -> Bool { (x - other_x).abs() < body_width }
 
-// A ghost that already overlaps the climber doesn't block, since every lap starts from one spot.
+// A ghost that overlaps more than half of the climber doesn't block, since every lap starts from
+// one spot.
 fn is_beside(spot: Spot, ghost: Spot) -> Bool {
-  spot.y < ghost.head() and ghost.y < spot.head() and not are_in_line(spot.x, ghost.x)
+  spot.y < ghost.head() and ghost.y < spot.head() and (spot.x - ghost.x).abs() >= body_width / 2
+}
+
+// A ghost that's beside the climber may come close enough to touch, or stay as close as it was.
+fn is_in_way(ghost: Motion, spot: Spot, x: Int) -> Bool {
+  is_beside(spot, ghost.from)
+    and (x - ghost.to.x).abs() < min((spot.x - ghost.from.x).abs(), body_width)
 }
 
 fn can_move_to(spot: Spot, x: Int, crowd: [Motion]) -> Bool {
-  Spot { ..spot, x }.is_in_open()
-    and not crowd.any(ghost => is_beside(spot, ghost.from) and are_in_line(x, ghost.to.x))
+  Spot { ..spot, x }.is_in_open() and not crowd.any(ghost => is_in_way(ghost, spot, x))
 }
 
 // The climber runs if there's room, or else stands, or else is shoved. With no room even for that,
