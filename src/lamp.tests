@@ -67,3 +67,14 @@ test "if there's no such head, it goes over the place where the last lamp was ta
   expect lamp_at(0, 100).next(ghosts, 1, edit rng)
     == Lamp { spot: Spot { x: 8, y: 124 }, perch: :head(0, 1) }
 }
+
+test "with no steady head, it goes over the newest ghost's last place that's under it" {
+  // The ghost is still rising when it meets a lamp of 11 pixels from the side.
+  // Its head is then 122 above the stairs, and was 112 two ticks before, as high as the next lamp.
+  climb = List.filled_by(17, tick => (4 * tick, 5 * tick))
+  leap = [(64, 87), (68, 96), (72, 102), (76, 106), (80, 100), (84, 92)]
+  ghosts = [lingering(1, [(0, 0)]), lingering(1, climb + leap)]
+  var rng = random.new(1)
+  expect lamp_at(96, 16 + 88).next(ghosts, 20, edit rng)
+    == Lamp { spot: Spot { x: 68, y: 16 + 112 }, perch: :head(1, 18) }
+}

@@ -144,6 +144,45 @@ test "the hint doesn't promise a ghost that the timer will beat" {
   expect player.screen().lines()[1].trim() == "Ghost 1 won't be under the lamp again in time."
 }
 
+// Lap 1 stands on the second step for nine seconds, and lap 2 jumps on the spot on its head.
+fn Player.jump_on_a_ghost(edit self) {
+  @hop_to(96)
+  @press("s", 180)
+  @hop_to(600)
+  @press("", 15)
+  @press("s", 20)
+  while @app.game.climber.spot != Spot { x: 96, y: 16 + 32 } and @app.game.phase is :climbing {
+    @press(if @app.game.climber.spot.x < 96 { "d " } else { "s" }, 1)
+  }
+
+  for _ in 0..5 { @press("s ", 20) }
+  @hop_to(600)
+  expect @app.game.ghosts.size == 2
+}
+
+test "a ghost that jumps past the lamp isn't under it while its head is over the lamp's foot" {
+  var player = Player { ..Player.new((60, 4)), app: App.new(each(1..=24)) }
+  player.jump_on_a_ghost()
+  game = copy player.app.game
+  lamp = copy game.lamp.spot
+  :head(index, tick) = game.lamp.perch else panic("only the first lamp is over a step")
+  expect game.lamp.height() == 11 * 8 and game.ghosts[index].at(tick).y + 32 <= lamp.y
+
+  var ticks_over = 0
+  player.app.game.steer(:stop)
+  while player.app.game.phase is :climbing {
+    ghost = player.app.game.ghosts[1].at(player.app.game.tick())
+    if ghost.x == lamp.x and ghost.y + 32 > lamp.y {
+      expect not player.screen().lines()[1].contains(" 0.0s")
+      ticks_over += 1
+    }
+
+    player.app.game.advance()
+  }
+
+  expect ticks_over > 0
+}
+
 // Stands still for a whole lap, and then sets each tick's hint beside what really came next.
 fn Player.check_hints(edit self) {
   :head(index, _) = @app.game.lamp.perch else panic("only the first lamp is over a step")
