@@ -191,7 +191,7 @@ fn Spectator.watch_tick(edit self, edit game: Game) {
 
 fn Spectator.check_new_lamp(self, last: Spot, new: Spot) {
   expect new.y - (new.x + 23) / 72 * 16 > last.y - (last.x + 23) / 72 * 16
-  expect @laps.any(lap => lap.any(body => body.x == new.x and (new.y - body.y - 32).abs() <= 45))
+  expect @laps.any(lap => lap.any(body => body.x == new.x and 0 <= new.y - body.y - 32 <= 45))
 }
 
 test "ten laps can be won, and the ghosts and lamps follow the rules throughout" {

@@ -47,7 +47,7 @@ pub spec fn is_within_one_jump(lamp: Lamp, ghosts: [Ghost]) -> Bool {
     :head(ghost, tick) => ghost < ghosts.size
       and tick < ghosts[ghost].path.size
       and lamp.spot.x == ghosts[ghost].path[tick].x
-      and (lamp.spot.y - (ghosts[ghost].path[tick].y + body_height)).abs() <= jump_height
+      and 0 <= lamp.spot.y - (ghosts[ghost].path[tick].y + body_height) <= jump_height
   }
 }
 
@@ -65,8 +65,15 @@ pub fn first(edit rng: Rng) -> Lamp {
 pub fn Lamp.next(self, ghosts: [Ghost], taken_at: Size, edit rng: Rng) -> Lamp {
   proved require not ghosts.is_empty() and taken_at < ghosts[ghosts.size - 1].path.size
   proved require @is_touched_from(ghosts[ghosts.size - 1].path[taken_at])
+  proved require @height() >= first_height
   claim is_within_one_jump(result, ghosts)
   claim result.height() == @height() + rise
+
+  // Whoever gets onto that head touches the lamp, at once or at the top of a jump.
+  claim result.perch is :head(ghost, tick) and any lift in [0, jump_height] {
+    body = ghosts[ghost].path[tick]
+    result.is_touched_from(Spot { x: body.x, y: body.head() + lift })
+  }
 
   height = @height() + rise
   if rng.choice(choices(ghosts, height)) is some(chosen) { return chosen }

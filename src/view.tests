@@ -191,7 +191,7 @@ fn Player.check_hints(edit self) {
   @app.game.steer(:stop)
   while @app.game.phase is :climbing and @app.game.taken_at is none {
     ghost = @app.game.ghosts[index].at(@app.game.tick())
-    sightings.push(ghost.x == lamp.x and (lamp.y - ghost.y - 32).abs() <= 45)
+    sightings.push(ghost.x == lamp.x and 0 <= lamp.y - ghost.y - 32 <= 45)
     hints.push(@screen().lines()[1].trim())
     @app.game.advance()
   }
