@@ -1,12 +1,11 @@
 # Notes
 
 ## Open questions about the spec
-- **May a lamp hang below its ghost's head?** Here it may, by up to a jump, which happens when a lap has climbed higher than it needed to. You then take it by dropping onto it and not by jumping, though the hint still says "under the lamp". Lamps could instead go only where a jump from the head touches them.
 - **How small a terminal has to work?** Here one under 72 columns scrolls, with no arrow to a lamp that's off to one side, and on a short one the title can cover the first lamp until you move. The game could instead point sideways too, or ask for 80 by 24.
 
 ## Rules that must always hold
 1. A ghost is exactly where I was on that tick of its lap, whatever happens around it, and every lap that I finish leaves one.
-2. Each lamp is within one jump of a step, or of a place that a ghost's head really reaches before the timer runs out.
+2. Each lamp is straight above a step, or a place that a ghost's head really reaches in time, by no more than one jump.
 3. Each lamp hangs higher above the stairs than the last.
 4. I never get deeper into a ghost that's level with me and overlaps me by half a body or less, unless it walks through me when I have nowhere to go. I never fall through a head or a step.
 5. A lap counts only when I reach the top with its lamp, and then I'm back on the first step.
@@ -27,9 +26,9 @@
 - The door is 6 pixels high. You're at it when you're against the end of the top step with your feet below its lintel, so a lap doesn't end in the sky above it.
 - Reaching the door on the timer's last tick counts.
 - The first lamp is 5 pixels above its step, and each later one is 3 more. A body is 4 pixels tall, and a jump lifts it by about 5½.
-- "Within one jump" means straight above or below the step or the head, by no more than a jump lifts the feet.
-- Each later lamp goes over a ghost that's past the first step, is high enough, and hasn't moved sideways for eight ticks, at random among all such ticks. If there's none, it goes over the place where the last lamp was taken.
-- The countdown is to the next tick on which the lamp's ghost is straight in line with the lamp and within one jump of it, and stays at zero while it's there. The shadow shows just one such place.
+- A head is "under the lamp" when it's straight below it: no higher than the lamp's foot, and no lower than a jump lifts the feet. Hanging a lamp, the shadow and the countdown all go by that.
+- Each later lamp goes over a ghost that's past the first step, would be under it, and hasn't moved sideways for eight ticks, at random among all such ticks. If there's none, it goes over the newest ghost, on the latest tick when that would be under it, up to and including the one on which it took its lamp.
+- The countdown is to the next tick on which the lamp's ghost is under the lamp, and stays at zero while it's there. The shadow shows just one such place.
 - A lamp that's above the screen has an arrow in the top row, which no ghost hides during a lap.
 - The procession includes the lap that the timer beat. It lasts as long as that lap, and then begins again.
 - `r` works only once the game is over. The best score lasts until you quit, and nothing is saved.

@@ -16,13 +16,13 @@ A game for the terminal. The top of this staircase puts you back on its first st
 
 The clock waits for your first move on each lap, so look before you go. A shadow and a countdown show where and when a ghost will be under the lamp.
 
-Ghosts block and shove you from the side. A head lifts you when it jumps, but walks out from under you when it runs. So make ghosts that are easy to use: stand still for a moment, then jump on the spot, and a later you can ride that jump and jump again from its top. Lamps go over such places when they're high enough. If you miss a ghost, it comes round again, and the countdown says if that will be too late.
+Ghosts block and shove you from the side. A head lifts you when it jumps, but walks out from under you when it runs. So make ghosts that are easy to use: stand still for a moment, then jump on the spot, and a later you can ride that jump and jump again from its top. Lamps go over such places when they're at the right height. If you miss a ghost, it comes round again, and the countdown says if that will be too late.
 
 ## What's proved
 The numbers are those of the rules in NOTES.md. A proof covers the calls that return, so it doesn't rule out a crash.
 
 1. **Ghosts.** Every tick of a lap is recorded, a finished lap becomes a ghost with exactly that recording, and no key or tick changes a ghost. The code that draws a lap or the procession puts a body at every ghost's recorded position for that tick, however many there are. That proof stops at the position, before it's turned into pixels.
-2. **Reach.** Each lamp is within one jump's height above a step, or above or below a place that a ghost's head reaches within a lap's time. Any step or head that you land on gives you footing, and a standing jump from there rises by exactly that height if there are no ghosts, and by at least that height whatever they do. How high a jumping ghost lifts its rider is only tested. Nothing promises that you can get onto a head in time.
+2. **Reach.** Each lamp is straight above a step, or a place that a ghost's head reaches within a lap's time, by no more than one jump's height. There's always such a place, and a climber on that head touches the lamp at once or from a jump's height above it. Any step or head that you land on gives you footing, and a standing jump from there rises by exactly that height if there are no ghosts, and by at least that height whatever they do. How high a jumping ghost lifts its rider is only tested. Nothing promises that you can get onto a head in time.
 3. **Height.** The first lamp is five pixels above the stairs, and each later one is three more.
 4. **Solid things.** You're never inside a step. On every tick, and for every ghost, even one that's going round, you don't fall through a head that was under your feet or move deeper into a ghost that was beside you, which means level with you and overlapping half of you or less. Only the stair or a ghost that's really there stops or shoves you, where "there" allows for the pixel and a half that a ghost can fall in a tick. Given the ghosts' moves for a tick, a ghost beside you comes deeper only if you have nowhere to go, you're not pushed if you have room to stay, a deeper overlap never holds you back, and you don't stand on air. All this goes by where the ghost was at the start of the tick, and leaves out one that you meet from below.
 5. **Laps.** A lap is finished when you're in the doorway and have touched its lamp, and only then. You're then back on the first step.

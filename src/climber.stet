@@ -39,6 +39,10 @@ pub spec fn is_one_move(from: Spot, to: Spot) -> Bool {
   (to.x - from.x).abs() <= 4 and -12 <= to.y - from.y <= 9
 }
 
+pub spec fn is_unbroken(path: [Spot]) -> Bool {
+  every tick in 1..path.size { is_one_move(path[tick - 1], path[tick]) }
+}
+
 // How far two bodies overlap sideways. Half a body is 12.
 pub spec fn overlap(x: Int, other_x: Int) -> Int { max(min(x, other_x) + 24 - max(x, other_x), 0) }
 

@@ -1,6 +1,6 @@
 // The laps, their lamps, the timer and the ghosts that the laps leave behind.
 import random { Rng }
-import ./climber { Climber, Move, is_one_move, overlap }
+import ./climber { Climber, Move, is_unbroken, overlap }
 import ./ghost { Ghost }
 import ./lamp { Lamp, first_height, is_within_one_jump }
 import ./stair { Spot, body_height, body_width }
@@ -61,10 +61,6 @@ pub type Game {
     every spot in @trail { not @lamp.is_touched_from(spot) }
   }
   claim if @taken_at is some(tick) { tick < @trail.size and @lamp.is_touched_from(@trail[tick]) }
-
-spec fn is_unbroken(path: [Spot]) -> Bool {
-  every tick in 1..path.size { is_one_move(path[tick - 1], path[tick]) }
-}
 
 spec fn is_whole_lap(path: [Spot], trophy: Trophy) -> Bool {
   trophy.taken_at < path.size
@@ -213,6 +209,8 @@ fn Game.climb(edit self) {
   @trail.push(@climber.spot)
   if @taken_at is none and @lamp.is_touched_from(@climber.spot) { @taken_at = tick }
   if @taken_at is some(taken_at) and @climber.spot.is_at_door() {
+    prove taken_at < @trail.size and @lamp.is_touched_from(@trail[taken_at])
+    prove @trail[0] == stair.start and is_unbroken(@trail)
     @ghosts.push(Ghost.new(@trail))
     @trophies.push(Trophy { spot: @lamp.spot, taken_at })
     @lamp = @lamp.next(@ghosts, taken_at, edit @rng)

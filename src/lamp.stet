@@ -1,6 +1,6 @@
 // Where each lap's lamp hangs.
 import random { Rng }
-import ./climber { jump_height }
+import ./climber { is_unbroken, jump_height }
 import ./ghost { Ghost }
 import ./stair { Spot, body_height, body_width, pixel }
 
@@ -23,20 +23,22 @@ pub data Lamp { spot: Spot, perch: Perch }
 // How far above the stairs it hangs.
 pub fn Lamp.height(self) -> Int { @spot.y - stair.floor_under(@spot.x) }
 
+// A body's box, 24 by 32, meets the lamp's, 24 by 16. Side by side, they have to overlap.
+spec fn Lamp.meets_body_at(self, x: Int, y: Int) -> Bool {
+  max(x, @spot.x) < min(x, @spot.x) + 24 and max(y, @spot.y) <= min(y + 32, @spot.y + 16)
+}
+
 pub fn Lamp.is_touched_from(self, body: Spot) -> Bool {
-  // The body's box, 24 by 32, meets the lamp's, 24 by 16. Side by side, they have to overlap.
-  claim result
-    == (max(body.x, @spot.x) < min(body.x, @spot.x) + 24
-      and max(body.y, @spot.y) <= min(body.y + 32, @spot.y + 16))
+  claim result == @meets_body_at(body.x, body.y)
 
   (body.x - @spot.x).abs() < body_width
     and body.y <= @spot.y + lamp_height
     and @spot.y <= body.head()
 }
 
-// Whether this body is straight in line with the lamp, with its head within one jump of it.
+// Whether this body's head is straight below the lamp's foot, by no more than one jump.
 pub fn Lamp.is_in_reach_of(self, body: Spot) -> Bool {
-  body.x == @spot.x and (@spot.y - body.head()).abs() <= jump_height
+  body.x == @spot.x and 0 <= @spot.y - body.head() <= jump_height
 }
 
 // The spec's rule. The jump is measured from the perch to the feet, so there's a body to spare.
@@ -66,26 +68,50 @@ pub fn Lamp.next(self, ghosts: [Ghost], taken_at: Size, edit rng: Rng) -> Lamp {
   proved require not ghosts.is_empty() and taken_at < ghosts[ghosts.size - 1].path.size
   proved require @is_touched_from(ghosts[ghosts.size - 1].path[taken_at])
   proved require @height() >= first_height
+  proved require ghosts[ghosts.size - 1].path[0] == stair.start
+  proved require is_unbroken(ghosts[ghosts.size - 1].path)
   claim is_within_one_jump(result, ghosts)
   claim result.height() == @height() + rise
 
   // Whoever gets onto that head touches the lamp, at once or at the top of a jump.
   claim result.perch is :head(ghost, tick) and any lift in [0, jump_height] {
     body = ghosts[ghost].path[tick]
-    result.is_touched_from(Spot { x: body.x, y: body.head() + lift })
+    result.meets_body_at(body.x, body.y + body_height + lift)
   }
 
   height = @height() + rise
   if rng.choice(choices(ghosts, height)) is some(chosen) { return chosen }
 
-  // The head that touched the last lamp is always high enough for the next one.
   newest = ghosts.size - 1
-  Lamp { spot: spot_above(ghosts[newest].path[taken_at].x, height), perch: :head(newest, taken_at) }
+  tick = last_tick_under(height, ghosts[newest].path, taken_at)
+  Lamp { spot: spot_above(ghosts[newest].path[tick].x, height), perch: :head(newest, tick) }
 }
+
+// The last tick, up to `taken_at`, on which this lap's head was within one jump below `height`.
+// There's always one. The head that took a lamp isn't too low for the next, the head on the first
+// step isn't too high, and no head gains a whole jump in a tick.
+fn last_tick_under(height: Int, path: [Spot], taken_at: Size) -> Size {
+  proved require taken_at < path.size and path[0] == stair.start and is_unbroken(path)
+  proved require body_height <= height <= head_height(path[taken_at]) + jump_height
+  claim result <= taken_at and 0 <= height - head_height(path[result]) <= jump_height
+  claim every later in result + 1..=taken_at { head_height(path[later]) > height }
+
+  var tick: Int = taken_at
+  while head_height(path[tick]) > height {
+    invariant 0 <= tick <= taken_at and height <= head_height(path[tick]) + jump_height
+
+    tick -= 1
+  }
+
+  tick
+}
+
+// How far a body's head is above the stairs.
+fn head_height(body: Spot) -> Int { body.head() - stair.floor_under(body.x) }
 
 fn spot_above(x: Int, height: Int) -> Spot { Spot { x, y: stair.floor_under(x) + height } }
 
-// One lamp for each tick on which a steady head is within a jump of this height. So the player
+// One lamp for each tick on which a steady head is within a jump below this height. So the player
 // picks the likely places, by jumping on the spot. The first step is left out, since every ghost
 // dawdles there.
 fn choices(ghosts: [Ghost], height: Int) -> List<Lamp> {

@@ -37,9 +37,10 @@ fn lingering(ticks: Size, spots: [(Int, Int)]) -> Ghost {
   Ghost.new(spots.flat_map(((x, y)) => List.filled(ticks, Spot { x, y })))
 }
 
-test "the next lamp goes over any steady head that's high enough, and over no other" {
-  // The next lamp is 124 above the stairs, so feet have to be 47 above them.
+test "the next lamp goes over any steady head that's under it, and over no other" {
+  // The next lamp is 124 above the stairs, so feet have to be from 47 to 92 above them.
   ghosts = [
+    lingering(9, [(384, 80 + 92), (456, 96 + 93)]),
     lingering(9, [(0, 47), (80, 16 + 46), (160, 32 + 47)]),
     lingering(8, [(300, 64 + 47), (304, 64 + 47)]),
     lingering(9, [(240, 48 + 70)]),
@@ -51,7 +52,7 @@ test "the next lamp goes over any steady head that's high enough, and over no ot
     seen.add((spot.x, spot.y))
   }
 
-  expect seen == Set.of([(160, 32 + 124), (240, 48 + 124)])
+  expect seen == Set.of([(160, 32 + 124), (240, 48 + 124), (384, 80 + 124)])
 }
 
 test "a steady head counts only once it's past the first step" {

@@ -146,7 +146,9 @@ test "the hint doesn't promise a ghost that the timer will beat" {
 
 // Lap 1 stands on the second step for nine seconds, and lap 2 jumps on the spot on its head.
 fn Player.jump_on_a_ghost(edit self) {
-  @hop_to(96)
+  @hop_to(40)
+  @press("d", 14)
+  expect @app.game.climber.spot == Spot { x: 96, y: 16 }
   @press("s", 180)
   @hop_to(600)
   @press("", 15)
