@@ -4,8 +4,8 @@ import ./stair { Spot }
 
 type Player { app: App, session: ui.Session }
 
-fn Player.new(size: (Int, Int) = (80, 24)) -> Player {
-  Player { app: App.new(1), session: ui.Session.new(size) }
+fn Player.new(size: (Int, Int) = (80, 24), seed: Int = 1) -> Player {
+  Player { app: App.new(seed), session: ui.Session.new(size) }
 }
 
 fn Player.screen(edit self) -> Text {
@@ -106,6 +106,61 @@ test "the title shows until the first move" {
   expect not player.screen().contains("C R O W D E D")
 }
 
+test "at 80 by 24 the first screen has the title, the lamp and the whole stair" {
+  var player = Player.new(seed: 7)
+  expect player.screen().lines() == [
+    "             Lap 1  20.0s  ━━━━━━━━━━━━━━━━━━━━━━━━━━━━━━━━━━━━━━━━",
+    "            Jump for the lamp, and then get to the door at the top.",
+    "                                            ┊",
+    "               T H E   C R O W D E D   E N D L E S S   S T A I R               ·",
+    "                                            ┊   ·           ·",
+    "        The top leads back to the bottom, and every lap leaves a ghost.",
+    "   ·  The lamps get higher, and only the ghosts' heads will get you there.",
+    "       So jump on the spot now and then: a later you will ride that jump.",
+    "                                            ┊",
+    "                                            ┊            ·              ·",
+    "                                            ┊",
+    "                                            ┊         ·         ·        ▄▄▄",
+    "                                            ┊                           █ █ █",
+    "                                            ┊                           █▀█▀█",
+    "                                            ▄                           █ █ █▀▀▀",
+    "            ·                             (▀▀▀)                    ▀▀▀▀▀▀▀▀▀████",
+    "                                             ·            ▀▀▀▀▀▀▀▀▀█████████████",
+    "                                                 ▀▀▀▀▀▀▀▀▀██████████████████████",
+    "    ▄▄▄                                 ▀▀▀▀▀▀▀▀▀███████████████████████████████",
+    "   █ ▾ █                       ▀▀▀▀▀▀▀▀▀████████████████████████████████████████",
+    "   █▄█▄█              ▀▀▀▀▀▀▀▀▀█████████████████████████████████████████████████",
+    "   █▄▀▄█     ▀▀▀▀▀▀▀▀▀██████████████████████████████████████████████████████████",
+    "    ▀▀▀▀▀▀▀▀▀███████████████████████████████████████████████████████████████████",
+    "   ← → run   ↓ stop   Space jump   q quit   (The clock waits for your move.)",
+  ]
+}
+
+test "the title is left out where it would cover the lamp, or be cut off" {
+  var player = Player.new(each((80, 16), (60, 20), (36, 24)), seed: 7)
+  screen = player.screen()
+  expect ["C R O W D E D", "leads back", "get higher", "on the spot"].all(
+    words => not screen.contains(words)
+  )
+}
+
+test "the first lamp shows at 80 by 16 and at 60 by 20" {
+  var player = Player.new(each((80, 16), (60, 20)), seed: 7)
+  expect player.screen().contains("(▀▀▀)")
+}
+
+test "at 36 columns an arrow on the lamp's row points to it, until any of it is in view" {
+  var player = Player.new((36, 24), seed: 7)
+
+  // The lamp begins 39 pixels along, and the screen ends 17 past the climber's left side.
+  while player.app.game.climber.spot.x < 22 * 8 {
+    expect player.screen().lines()[15].char_list().find('▶') == 35
+    player.press("d ", 1)
+  }
+
+  expect not player.screen().contains("▶") and player.screen().lines()[15].ends_with("▀")
+}
+
 test "the hint counts down to the moment when its ghost is under the lamp" {
   var player = Player.new()
   expect bot.play_lap(edit player.app.game)
@@ -163,7 +218,7 @@ fn Player.jump_on_a_ghost(edit self) {
 }
 
 test "a ghost that jumps past the lamp isn't under it while its head is over the lamp's foot" {
-  var player = Player { ..Player.new((60, 4)), app: App.new(each(1..=24)) }
+  var player = Player.new((60, 4), seed: each(1..=24))
   player.jump_on_a_ghost()
   game = copy player.app.game
   lamp = copy game.lamp.spot
