@@ -9,9 +9,16 @@ type Place = (Int, Int)
 type Shot { pixels: Map<Place, Color> = Map(), marks: Map<Place, Char> = Map() }
 
 // The frame is tall enough that nothing scrolls, unless `size` is given.
-fn Shot.of(game: Game, size: (Int, Int) = (80, 40)) -> Shot {
-  var frame = Frame.new(size), shot = Shot {}
+fn Shot.of(game: Game, size: (Int, Int) = (80, 40)) -> Shot { Shot.of_frame(frame_of(game, size)) }
+
+fn frame_of(game: Game, size: (Int, Int)) -> Frame {
+  var frame = Frame.new(size)
   draw(edit frame, game)
+  frame
+}
+
+fn Shot.of_frame(frame: Frame) -> Shot {
+  var shot = Shot {}
   for row, runs in frame.runs() {
     var x = 0
     y = 2 * (frame.rows - 1 - row)
@@ -257,6 +264,82 @@ test "a lamp is in view or has an arrow, on a screen of any height and whatever 
   expect Shot.of(game).places_of('▲').is_empty()
 }
 
+// The arrow that a screen of this size should have. Where it has scrolled to is read from the
+// climber's own arrow.
+fn arrows_due(game: Game, shot: Shot, columns: Int, rows: Int) -> Map<Place, Char> {
+  if game.taken_at is not none { return Map() }
+  [(climber_x, climber_y)] = shot.places_of('▾') else panic("the climber is out of view")
+  (whole_x, whole_y) = cell_over(game.climber.spot)
+  (lamp_x, lamp_y) = place_of(game.lamp.spot)
+  (x, y) = (lamp_x - whole_x + climber_x, lamp_y - whole_y + climber_y)
+  row = y.floor_div(2).clamp(0, rows - 1)
+  if x + 2 < 0 { return Map.of_pairs([((0, 2 * row), '◀')]) }
+  if x >= columns { return Map.of_pairs([((columns - 1, 2 * row), '▶')]) }
+  if y >= 2 * rows {
+    return Map.of_pairs([(((x + 1).clamp(0, columns - 1), 2 * row), '▲')])
+  }
+
+  Map()
+}
+
+fn Shot.arrows(self) -> Map<Place, Char> {
+  var arrows = @marks
+  arrows.retain((_, mark) => mark is '◀' | '▶' | '▲')
+  arrows
+}
+
+test "a lamp that's off to a side or above has an arrow, wherever the screen has scrolled to" {
+  var seen = Set<Char>()
+  for laps in [0, 3, 7] {
+    // The climber hops to the door and back, and takes the lamp only if it's low.
+    var game = game_after(laps)
+    for tick in 0..300 {
+      for (columns, rows) in [(7, 5), (20, 5), (36, 21), (55, 9)] {
+        shot = Shot.of(game, (columns, rows))
+        expect shot.arrows() == arrows_due(game, shot, columns, rows)
+        seen.extend(shot.arrows().values())
+      }
+
+      game.steer(if tick < 130 { :right } else { :left })
+      game.steer(:jump)
+      game.advance()
+    }
+  }
+
+  expect seen == Set.of(['◀', '▶', '▲'])
+}
+
+test "the title shows exactly when all of it fits, and it covers neither the lamp nor the climber" {
+  var lamp_places = Set<Int>()
+  for seed in 1..=20 {
+    game = Game.new(seed)
+    if lamp_places.has(game.lamp.spot.x) { continue }
+    lamp_places.add(game.lamp.spot.x)
+
+    // The first move takes the title away, and changes nothing else until the next tick.
+    var begun = copy game
+    begun.steer(:stop)
+    for columns in [0, 36, 60, 67, 68, 69, 70, 71, 72, 80, 121] {
+      for rows in 0..=18 {
+        bare = frame_of(begun, (columns, rows))
+        var titled = copy bare
+        for row, line in title {
+          titled.put((columns - line.size) / 2, 1 + row, line, Style {})
+        }
+
+        (before, after) = (Shot.of_frame(bare), Shot.of_frame(titled))
+        has_room = title.all(line => titled.text().contains(line.trim()))
+          and after.figures() == before.figures()
+          and after.places_of('▾') == before.places_of('▾')
+        expect frame_of(game, (columns, rows)).text()
+          == if has_room { titled.text() } else { bare.text() }
+      }
+    }
+  }
+
+  expect lamp_places.size == 4
+}
+
 test "the shadow doesn't hide the arrow to the eleventh lamp, on a terminal of 80 by 24" {
   game = game_after(10)
   expect Shot.of(game, (80, 21)).places_of('▲') == [(place_of(game.lamp.spot).0 + 1, 40)]
@@ -271,4 +354,14 @@ test "on a small screen, the procession keeps its highest walker in view" {
   for _ in 1..game.ghosts[0].path.size { game.advance() }
   colors = Shot.of(game, (30, 6)).figures().values()
   expect colors.count(color => color == Color.numbered(palette[0])) == 7 and not colors.has(white)
+}
+
+test "the procession has no arrows to the side" {
+  var game = game_after(1)
+  game.steer(:stop)
+  while game.phase is :climbing { game.advance() }
+  for _ in 0..game.ghosts[0].path.size {
+    expect Shot.of(game, (10, 21)).arrows().is_empty()
+    game.advance()
+  }
 }
