@@ -1,8 +1,5 @@
 # Notes
 
-## Open questions about the spec
-- **How small a terminal has to work?** Here one under 72 columns scrolls, with no arrow to a lamp that's off to one side, and on a short one the title can cover the first lamp until you move. The game could instead point sideways too, or ask for 80 by 24.
-
 ## Rules that must always hold
 1. A ghost is exactly where I was on that tick of its lap, whatever happens around it, and every lap that I finish leaves one.
 2. Each lamp is straight above a step, or a place that a ghost's head really reaches in time, by no more than one jump.
@@ -29,7 +26,9 @@
 - A head is "under the lamp" when it's straight below it: no higher than the lamp's foot, and no lower than a jump lifts the feet. Hanging a lamp, the shadow and the countdown all go by that.
 - Each later lamp goes over a ghost that's past the first step, would be under it, and hasn't moved sideways for eight ticks, at random among all such ticks. If there's none, it goes over the newest ghost, on the latest tick when that would be under it, up to and including the one on which it took its lamp.
 - The countdown is to the next tick on which the lamp's ghost is under the lamp, and stays at zero while it's there. The shadow shows just one such place.
-- A lamp that's above the screen has an arrow in the top row, which no ghost hides during a lap.
+- A lamp that's above the screen has an arrow in the top row, which no ghost hides during a lap. One that's straight below the screen has none.
+- During a lap, an untaken lamp that's wholly off to one side has ◀ or ▶ in the last column on that side, which nothing hides. It's on the row of the lamp's foot, or the nearest row in view.
+- The title is left out unless all of its words fit, which takes 68 columns, and it covers neither the lamp nor the climber. The ▾ counts as part of the climber, and the chain isn't part of the lamp.
 - The procession includes the lap that the timer beat. It lasts as long as that lap, and then begins again.
 - `r` works only once the game is over. The best score lasts until you quit, and nothing is saved.
 - For three quarters of a second after a lap, moves are ignored, so that leftover keys don't start the next one.

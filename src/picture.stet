@@ -23,6 +23,11 @@ pub fn Picture.new(columns: Size, rows: Size, left: Int, bottom: Int) -> Picture
 pub fn Picture.right(self) -> Int { @left + @columns }
 pub fn Picture.top(self) -> Int { @bottom + 2 * @rows }
 
+// The column and the row of the frame's cell that holds this pixel. Row 0 is at the top.
+pub fn Picture.cell_of(self, x: Int, y: Int) -> (Int, Int) {
+  (x - @left, (@top() - 1 - y).floor_div(2))
+}
+
 pub fn Picture.dot(edit self, x: Int, y: Int, color: Color) { @pixels[(x, y)] = color }
 
 // Draws each # in `shape`, whose last line goes at y.

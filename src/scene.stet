@@ -58,8 +58,11 @@ fn draw_lap(edit frame: Frame, game: Game) {
 
   // This picks the climber out of the crowd, even without colors.
   picture.badge(to_pixels(spot.x) + 1, to_pixels(spot.head()) + 1, "▾", climber_color)
+  if game.taken_at is none { draw_side_arrow(edit picture, game.lamp.spot) }
   picture.show(edit frame)
-  if game.phase is :ready and game.ghosts.is_empty() { draw_title(edit frame) }
+  if game.phase is :ready and game.ghosts.is_empty() and has_room_for_title(frame, picture, game) {
+    draw_title(edit frame)
+  }
 }
 
 // Numbers the ghost that the lamp was hung for, and draws a shadow where it will be.
@@ -79,15 +82,49 @@ fn draw_hint(edit picture: Picture, game: Game) {
   }
 }
 
+// The cell in which one line of the title begins.
+fn title_corner(frame: Frame, index: Size) -> (Int, Int) {
+  ((frame.columns - title[index].size) / 2, 1 + index)
+}
+
+// Whether all of the title's words fit, clear of the lamp, the climber and the climber's arrow.
+fn has_room_for_title(frame: Frame, picture: Picture, game: Game) -> Bool {
+  climber = game.climber.spot
+  kept_clear = cells_of(picture, game.lamp.spot, lantern)
+    + cells_of(picture, climber, standing)
+    + [picture.cell_of(to_pixels(climber.x) + 1, to_pixels(climber.head()) + 1)]
+
+  for index, line in title {
+    (left, row) = title_corner(frame, index)
+    if row >= frame.rows or line.trim().size > frame.columns { return false }
+    if kept_clear.any(((x, y)) => y == row and left <= x < left + line.size) { return false }
+  }
+
+  true
+}
+
+// The cells under the box around a shape.
+fn cells_of(picture: Picture, spot: Spot, shape: [Text]) -> List<(Int, Int)> {
+  var cells = List<(Int, Int)>()
+  for up, line in shape {
+    for across in 0..line.size {
+      cells.push(picture.cell_of(to_pixels(spot.x) + across, to_pixels(spot.y) + up))
+    }
+  }
+
+  cells
+}
+
 fn draw_title(edit frame: Frame) {
-  for row, line in title {
+  for index, line in title {
     style = Style {
-      color: if row == 0 { lamp_color } else { :numbered(250) },
+      color: if index == 0 { lamp_color } else { :numbered(250) },
       background: sky,
-      bold: row == 0,
+      bold: index == 0,
     }
 
-    frame.put((frame.columns - line.size) / 2, 1 + row, line, style)
+    (left, row) = title_corner(frame, index)
+    frame.put(left, row, line, style)
   }
 }
 
@@ -196,6 +233,21 @@ fn draw_lamp(edit picture: Picture, spot: Spot, tick: Size) {
   picture.mark(x + 1 + spread, y, ")", glow_color)
 
   if y >= picture.top() { picture.badge(x + 1, picture.top() - 1, "▲", lamp_color) }
+}
+
+// Points to a lamp whose middle is off to one side, from the last column. A high lamp with just
+// its edge over that column gets ▲ there, since the one that `draw_lamp` drew is out of view.
+fn draw_side_arrow(edit picture: Picture, spot: Spot) {
+  (middle, y) = (to_pixels(spot.x) + 1, to_pixels(spot.y))
+  column = max(picture.left, min(middle, picture.right() - 1))
+  nearest_y = max(picture.bottom, min(y, picture.top() - 1))
+  if middle + 1 < column {
+    picture.badge(column, nearest_y, "◀", lamp_color)
+  } else if middle - 1 > column {
+    picture.badge(column, nearest_y, "▶", lamp_color)
+  } else if middle != column and y > nearest_y {
+    picture.badge(column, nearest_y, "▲", lamp_color)
+  }
 }
 
 fn draw_body(edit picture: Picture, spot: Spot, color: Color) {

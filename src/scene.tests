@@ -1,6 +1,7 @@
 // These tests read the pixels back from a frame, and set them beside what the game has recorded.
 // They have their own shapes, colors and numbers.
 import ./bot
+import ./climber { Move }
 import ./lamp { Lamp }
 
 type Place = (Int, Int)
@@ -290,8 +291,9 @@ fn Shot.arrows(self) -> Map<Place, Char> {
 
 test "a lamp that's off to a side or above has an arrow, wherever the screen has scrolled to" {
   var seen = Set<Char>()
-  for laps in [0, 3, 7] {
-    // The climber hops to the door and back, and takes the lamp only if it's low.
+  for (laps, start) in [(0, 0), (3, 0), (7, 0), (3, 40), (7, 40)] {
+    // The climber hops to the door and back. Setting off with the ghosts means riding them up to
+    // the lamp, and setting off later means passing below it.
     var game = game_after(laps)
     for tick in 0..300 {
       for (columns, rows) in [(7, 5), (20, 5), (36, 21), (55, 9)] {
@@ -300,13 +302,27 @@ test "a lamp that's off to a side or above has an arrow, wherever the screen has
         seen.extend(shot.arrows().values())
       }
 
-      game.steer(if tick < 130 { :right } else { :left })
-      game.steer(:jump)
+      game.steer(if tick < start { :stop } else if tick < start + 130 { :right } else { :left })
+      if tick >= start { game.steer(:jump) }
       game.advance()
     }
   }
 
   expect seen == Set.of(['◀', '▶', '▲'])
+}
+
+test "a lamp that's off to one side and below the screen has its arrow in the bottom row" {
+  // The climber jumps only at each step's foot and lands just past it, and so walks under the lamp.
+  var game = Game.new(1)
+  for _ in 1..8 {
+    for (move, ticks) in [(Move.right, 18), (:jump, 3), (:stop, 16)] {
+      game.steer(move)
+      for _ in 0..ticks { game.advance() }
+    }
+  }
+
+  expect game.climber.spot.y == 112 and game.taken_at is none
+  expect Shot.of(game, (20, 2)).arrows() == Map.of_pairs([((0, 0), '◀')])
 }
 
 test "the title shows exactly when all of it fits, and it covers neither the lamp nor the climber" {
