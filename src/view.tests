@@ -296,6 +296,18 @@ test "the hint names the ghost that the lamp was hung for" {
   expect named.size > 1
 }
 
+test "ghost 10 isn't called 0 while lap 11 waits, nor 1 on a status line that's cut short" {
+  var player = Player.new()
+  for _ in 0..10 { expect bot.play_lap(edit player.app.game) }
+  expect player.screen().contains("Ghost 10 will") and not player.screen().contains("▾0")
+
+  for columns in 0..=12 {
+    var narrow = Player { ..Player.new((columns, 4)), app: player.app }
+    status = narrow.screen().lines().get(1) else ""
+    expect status.contains("1") == (columns > 8) and status.contains("10") == (columns > 8)
+  }
+}
+
 test "a game can be drawn to its end on a screen of any size" {
   var player = Player.new(each((0, 0), (1, 1), (2, 4), (40, 12), (71, 24), (300, 90)))
   player.press("", 1)
