@@ -189,6 +189,46 @@ test "the lamp's ghost has its number over it, and a shadow where it will be und
   expect times_numbered > path.size / 2
 }
 
+// The digits that show, from left to right.
+fn Shot.digits(self) -> List<(Place, Char)> {
+  @marks.filter((_, mark) => mark.is_digit()).map((place, mark) => (place, mark))
+}
+
+fn Shot.is_open_sky(self, x: Int, y: Int) -> Bool {
+  not @marks.has((x, y)) and @pixels.get((x, y)) == sky and @pixels.get((x, y + 1)) == sky
+}
+
+test "a number of two digits shows whole or not at all, whatever passes or cuts across it" {
+  var game = game_after(10), times_numbered = 0
+  expect game.lamp.perch is :head(9, _)
+  for tick in 0..400 {
+    whole = Shot.of(game)
+    (x, y) = cell_over(game.ghosts[9].at(tick))
+    if whole.digits().is_empty() {
+      expect game.taken_at is not none
+        or not whole.is_open_sky(x, y)
+        or not whole.is_open_sky(x + 1, y)
+    } else {
+      expect whole.digits() == [((x, y), '1'), ((x + 1, y), '0')]
+      times_numbered += 1
+    }
+
+    for size in [(80, 12), (31, 21), (12, 21)] {
+      digits = Shot.of(game, size).digits()
+      if digits.first() is some(((left, up), _)) {
+        expect digits == [((left, up), '1'), ((left + 1, up), '0')]
+      }
+    }
+
+    // The climber waits, and then follows the ghosts, so that the narrow screens scroll.
+    game.steer(if tick < 160 { :stop } else { :right })
+    if 160 <= tick < 250 { game.steer(:jump) }
+    game.advance()
+  }
+
+  expect times_numbered > 100
+}
+
 test "a small screen shows a part of the same scene, with the climber and room for a jump" {
   var game = game_after(7)
   for moves in bot.plan_lap(game) else panic("the bot is stuck") {
