@@ -26,6 +26,7 @@
 - A head is "under the lamp" when it's straight below it: no higher than the lamp's foot, and no lower than a jump lifts the feet. Hanging a lamp, the shadow and the countdown all go by that.
 - Each later lamp goes over a ghost that's past the first step, would be under it, and hasn't moved sideways for eight ticks, at random among all such ticks. If there's none, it goes over the newest ghost, on the latest tick when that would be under it, up to and including the one on which it took its lamp.
 - The countdown is to the next tick on which the lamp's ghost is under the lamp, and stays at zero while it's there. The shadow shows just one such place.
+- A ghost's number shows whole or not at all, in the picture and on the status line.
 - A lamp that's above the screen has an arrow in the top row, which no ghost hides during a lap. One that's straight below the screen has none.
 - During a lap, an untaken lamp that's wholly off to one side has ◀ or ▶ in the last column on that side, which nothing hides. It's on the row of the lamp's foot, or the nearest row in view.
 - The title is left out unless all of its words fit, which takes 68 columns, and it covers neither the lamp nor the climber. The ▾ counts as part of the climber, and the chain isn't part of the lamp.

@@ -29,7 +29,7 @@ The numbers are those of the rules in NOTES.md. A proof covers the calls that re
 6. **The timer.** The game is over exactly when a lap has used up its 400 ticks, and `r` can't start another before then. The procession then goes through every tick of every lap, in order, with the lost lap among them.
 
 ## What's only tested
-- **The picture.** Tests read back the pixels of every ghost, lamp and climber on each tick of whole laps and processions, with up to twelve ghosts, and compare them with the recordings. Others check the steps, the door, the hint's shadow, scrolling, and on screens of many sizes the title and the arrows to a lamp that's out of view. The countdown is compared with what its ghost really does, on every tick of a lap.
+- **The picture.** Tests read back the pixels of every ghost, lamp and climber on each tick of whole laps and processions, with up to twelve ghosts, and compare them with the recordings. Others check the steps, the door, the hint's shadow and number, scrolling, and on screens of many sizes the title and the arrows to a lamp that's out of view. The countdown is compared with what its ghost really does, on every tick of a lap.
 - **Keys and time.** Which key makes which move, that 400 ticks take 20 seconds, the rest after a lap, the status lines, `--seed`, and giving the terminal back.
 - **How it feels.** How fast you fall, early and late jumps, stopping on a head, which way you're shoved, and which of the allowed places gets the lamp.
 - **That it can be won.** A bot that presses keys five times a second wins ten laps on each of three seeds.

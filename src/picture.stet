@@ -5,6 +5,9 @@ import extra/tui { Color, Frame, Style }
 
 pub const sky = Color.numbered(233)
 
+// Text that runs to the right from the pixel at x, one character to a cell.
+data Mark { x: Int, text: Text, color: Color }
+
 pub type Picture {
   columns: Size,
   rows: Size,
@@ -12,7 +15,8 @@ pub type Picture {
   pub readonly left: Int,
   pub readonly bottom: Int,
   pixels: Map<(Int, Int), Color> = Map(),
-  marks: Map<(Int, Int), (Text, Color)> = Map(),
+  // The latest mark that was put over each cell.
+  marks: Map<(Int, Int), Mark> = Map(),
 }
 
 pub fn Picture.new(columns: Size, rows: Size, left: Int, bottom: Int) -> Picture {
@@ -39,12 +43,15 @@ pub fn Picture.sprite(edit self, x: Int, y: Int, shape: [Text], color: Color) {
   }
 }
 
-// Puts one character in the cell that holds this pixel. It shows only against open sky.
-pub fn Picture.mark(edit self, x: Int, y: Int, symbol: Str, color: Color) {
-  @marks[(x, (y - @bottom).floor_div(2))] = (symbol, color)
+// Writes from the cell that holds this pixel. The text shows whole, against open sky, or not at
+// all.
+pub fn Picture.mark(edit self, x: Int, y: Int, text: Str, color: Color) {
+  for across in 0..text.char_count() {
+    @marks[(x + across, (y - @bottom).floor_div(2))] = Mark { x, text, color }
+  }
 }
 
-// Like `mark`, but it also covers any pixels that are already in its cell.
+// Like `mark` for one character, but it also covers any pixels that are already in its cell.
 pub fn Picture.badge(edit self, x: Int, y: Int, symbol: Str, color: Color) {
   lower = y - (y - @bottom).floor_mod(2)
   _ = @pixels.swap_remove((x, lower))
@@ -69,11 +76,23 @@ fn Picture.cell(self, x: Int, up: Int) -> (Text, Style) {
     (some(upper), some(lower)) => ("▀", Style { color: upper, background: lower })
     (some(upper), none) => ("▀", Style { color: upper, background: sky })
     (none, some(lower)) => ("▄", Style { color: lower, background: sky })
-    (none, none) => {
-      (symbol, color) = @marks.get((x, up)) else return (" ", Style { background: sky })
-      (symbol, Style { color, background: sky })
+    (none, none) => if @marks.get((x, up)) is some(mark) and @is_whole(mark, up) {
+      ("{mark.text.char_list()[x - mark.x]}", Style { color: mark.color, background: sky })
+    } else {
+      (" ", Style { background: sky })
     }
   }
+}
+
+// Whether all of a mark is in view, with no pixel or later mark in any of its cells.
+fn Picture.is_whole(self, mark: Mark, up: Int) -> Bool {
+  y = @bottom + 2 * up
+  for x in mark.x..mark.x + mark.text.char_count() {
+    is_covered = @pixels.has((x, y)) or @pixels.has((x, y + 1)) or @marks.get((x, up)) != mark
+    if is_covered or not (@left <= x < @right()) { return false }
+  }
+
+  true
 }
 
 test "two pixels share a cell, and a mark shows only where there are none" {
@@ -83,4 +102,19 @@ test "two pixels share a cell, and a mark shows only where there are none" {
   picture.mark(13, 1, "?", :red)
   picture.show(edit frame)
   expect frame.text().lines().map(line => line.trim_end()) == [" ▄ ?", "█▀▄"]
+}
+
+test "a mark shows whole, or not at all if an edge, a pixel or a later mark cuts it" {
+  x = each(-1..=7)
+  var picture = Picture.new(8, 1, 0, 0), frame = Frame.new((8, 1))
+  picture.mark(x, 0, "10", :red)
+  picture.dot(3, 0, :red)
+  picture.mark(6, 0, "!", :red)
+  picture.show(edit frame)
+  expect frame.text().trim_end() == match x {
+    0 => "10 ▄  !"
+    1 => " 10▄  !"
+    4 => "   ▄10!"
+    else => "   ▄  !"
+  }
 }

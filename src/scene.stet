@@ -72,14 +72,7 @@ fn draw_hint(edit picture: Picture, game: Game) {
   draw_body(edit picture, ghost.at(tick), shadow_color)
 
   now = ghost.at(game.tick())
-  for across, digit in "{index + 1}".char_list() {
-    picture.mark(
-      to_pixels(now.x) + 1 + across,
-      to_pixels(now.head()) + 1,
-      "{digit}",
-      ghost_color(index),
-    )
-  }
+  picture.mark(to_pixels(now.x) + 1, to_pixels(now.head()) + 1, "{index + 1}", ghost_color(index))
 }
 
 // The cell in which one line of the title begins.

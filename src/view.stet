@@ -36,7 +36,7 @@ pub fn show(edit app: App) {
   if ui.every("tick", tick_length) { app.advance() }
 
   if is_over { show_score(app) } else { show_timer(app.game) }
-  show_advice(app.game)
+  ui.with_size(height: :fixed(1), (columns, _) => show_advice(app.game, columns))
   ui.canvas((edit frame) => scene.draw(edit frame, app.game))
   ui.label(key_help(app.game.phase), style: Style { dim: true }, align: :center)
 }
@@ -71,22 +71,26 @@ fn seconds(ticks: Size) -> Text {
   "{tenths / 10}.{tenths % 10}s"
 }
 
-fn show_advice(game: Game) {
+fn show_advice(game: Game, columns: Size) {
   (text, color): (Text, Color) = match (game.phase, game.lamp.perch) {
     (:over, _) => ("Here comes the whole procession.", :usual)
     _ if game.taken_at is not none =>
       ("The door is open! Leave a jump for later, and get to the top.", :usual)
     (_, :step) => ("Jump for the lamp, and then get to the door at the top.", :usual)
-    (_, :head(index, _)) => (countdown(game, index), scene.ghost_color(index))
+    (_, :head(index, _)) => (countdown(game, index, columns), scene.ghost_color(index))
   }
 
   ui.label(text, style: Style { color }, align: :center)
 }
 
-fn countdown(game: Game, index: Size) -> Text {
+fn countdown(game: Game, index: Size, columns: Size) -> Text {
+  // A line that's too long is cut short with an ellipsis, which mustn't fall inside the number.
+  name = "Ghost {index + 1}"
+  if columns <= name.size { return "Ghost …" }
+
   match game.ticks_until_under_lamp(game.ghosts[index]) {
-    some(ticks) => "Ghost {index + 1} will be under the lamp in {seconds(ticks).pad_start(5)}."
-    none => "Ghost {index + 1} won't be under the lamp again in time."
+    some(ticks) => "{name} will be under the lamp in {seconds(ticks).pad_start(5)}."
+    none => "{name} won't be under the lamp again in time."
   }
 }
 
