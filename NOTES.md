@@ -6,7 +6,9 @@
 3. Each lamp hangs higher above the stairs than the last.
 4. I never get deeper into a ghost that's level with me and overlaps me by half a body or less, unless it walks through me when I have nowhere to go. I never fall through a head or a step.
 5. A lap counts only when I reach the top with its lamp, and then I'm back on the first step.
-6. The game ends when the lap timer runs out, and never sooner. Then all of my laps are replayed together.
+6. The game ends when the lap timer runs out, and never sooner. Then all of my laps are replayed together. Only a rewind takes that game up again.
+7. However I look and rewind, my laps, ghosts, lamps and procession are exactly those of a game with the same seed in which I made only the moves that I kept, on the same ticks.
+8. Each rewind costs exactly one, nothing else costs any, and I never have more than three or fewer than none.
 
 ## Other rules
 - The lamp must be taken to open the door.
@@ -25,11 +27,19 @@
 - The first lamp is 5 pixels above its step, and each later one is 3 more. A body is 4 pixels tall, and a jump lifts it by about 5½.
 - A head is "under the lamp" when it's straight below it: no higher than the lamp's foot, and no lower than a jump lifts the feet. Hanging a lamp, the shadow and the countdown all go by that.
 - Each later lamp goes over a ghost that's past the first step, would be under it, and hasn't moved sideways for eight ticks, at random among all such ticks. If there's none, it goes over the newest ghost, on the latest tick when that would be under it, up to and including the one on which it took its lamp.
-- The countdown is to the next tick on which the lamp's ghost is under the lamp, and stays at zero while it's there. The shadow shows just one such place.
+- The countdown is to the next tick on which the lamp's ghost is under the lamp, and stays at zero while it's there. It leaves out the timer's last tick, even when the hourglass shows that one. The shadow shows just one such place.
 - A ghost's number shows whole or not at all, in the picture and on the status line.
 - A lamp that's above the screen has an arrow in the top row, which no ghost hides during a lap. One that's straight below the screen has none.
 - During a lap, an untaken lamp that's wholly off to one side has ◀ or ▶ in the last column on that side, which nothing hides. It's on the row of the lamp's foot, or the nearest row in view.
 - The title is left out unless all of its words fit, which takes 68 columns, and it covers neither the lamp nor the climber. The ▾ counts as part of the climber, and the chain isn't part of the lamp.
 - The procession includes the lap that the timer beat. It lasts as long as that lap, and then begins again.
-- `r` works only once the game is over. The best score lasts until you quit, and nothing is saved.
-- For three quarters of a second after a lap, moves are ignored, so that leftover keys don't start the next one.
+- `r` works only once the game is over, and with the hourglass closed. The best score lasts until you quit, and nothing is saved.
+- For three quarters of a second after a lap, moves and `z` are ignored, so that leftover keys don't start the next one. The bottom line then names only `q`.
+- While the hourglass is open no time passes, even in the procession. It shows any one tick of this lap, from its start to the timer's last, and never a finished lap.
+- A past or present tick looks as it did then, but with no title. The lost lap's last tick looks like any other of that lap.
+- On a future tick only the ghosts have moved, and even the lamp's glow stays as it is. The screen follows the ghost of an untaken lamp, if it has one.
+- The timer and the countdown are those of the tick that's shown, and the second line begins with "Now", or how far back or ahead that is.
+- Looking keeps the moves that you've made since the last tick. A rewind forgets those that came after its tick, so one to the lap's start forgets the first move too, and on lap 1 the title is back.
+- After you close the hourglass or rewind, the clock waits for your next move, even in mid-air. Closing it on a lost lap goes back to the procession where it was.
+- Each game begins with three rewinds. Finishing a lap in which you spent none earns one, up to three. A rewind counts as spent even if a later one goes back past it.
+- The bottom line names only the keys that work. So in the hourglass it leaves out the arrows that have reached an end, and Enter unless that would rewind.
