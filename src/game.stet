@@ -23,6 +23,8 @@ pub type Game {
   pub readonly ghosts: List<Ghost> = [],
   // Where the climber has been on each tick of this lap.
   pub readonly trail: List<Spot> = [stair.start],
+  // The whole climber as each of those ticks left it, before any later move, for a rewind.
+  history: List<Climber> = [Climber.new()],
   pub readonly lamp: Lamp,
   // The tick on which this lap's lamp was taken, which opens the door.
   pub readonly taken_at: Size? = none,
@@ -36,6 +38,7 @@ pub type Game {
     and @trail[0] == stair.start
     and @trail[@trail.size - 1] == @climber.spot
   claim if @phase is :ready { @trail.size == 1 }
+  claim @history.size == @trail.size and every tick, past in @history { past.spot == @trail[tick] }
 
   // Nobody leaps, in this lap or in any that's replayed.
   claim is_unbroken(@trail) and every ghost in @ghosts { is_unbroken(ghost.path) }
@@ -61,6 +64,9 @@ pub type Game {
     every spot in @trail { not @lamp.is_touched_from(spot) }
   }
   claim if @taken_at is some(tick) { tick < @trail.size and @lamp.is_touched_from(@trail[tick]) }
+  claim if @taken_at is some(tick) {
+    every earlier, spot in @trail { earlier >= tick or not @lamp.is_touched_from(spot) }
+  }
 
 spec fn is_whole_lap(path: [Spot], trophy: Trophy) -> Bool {
   trophy.taken_at < path.size
@@ -81,6 +87,9 @@ pub fn Game.new(seed: Int) -> Game {
 // How many ticks of this lap have passed.
 pub fn Game.tick(self) -> Size { @trail.size - 1 }
 
+// Whether the lamp has been taken, and was by this tick.
+pub fn Game.has_lamp_on(self, tick: Size) -> Bool { @taken_at is some(taken) and taken <= tick }
+
 // How many ticks it is until this ghost is next under the lamp, or none if the timer wins first.
 pub fn Game.ticks_until_under_lamp(self, ghost: Ghost) -> Size? {
   for tick in @tick()..lap_ticks {
@@ -99,6 +108,19 @@ pub fn Game.steer(edit self, move: Move) {
   if @phase is :over { return }
   @phase = :climbing
   @climber.steer(move)
+}
+
+// Makes an earlier tick of this lap the present, even if the timer has won.
+pub fn Game.rewind(edit self, tick: Size) {
+  proved require tick < @tick()
+  claim @ghosts == old @ghosts and @lamp == old @lamp and @trail == (old @trail)[..tick + 1]
+
+  if not @has_lamp_on(tick) { @taken_at = none }
+  @phase = if tick == 0 { :ready } else { :climbing }
+  @climber = @history[tick]
+  @trail.truncate(tick + 1)
+  @history.truncate(tick + 1)
+  @replay_tick = 0
 }
 
 // Where every lap is in the final replay, oldest first, and ending with the one that the timer
@@ -207,6 +229,7 @@ fn Game.climb(edit self) {
   @climber.advance(@ghosts.map(ghost => ghost.motion_after(@tick())))
   tick = @trail.size
   @trail.push(@climber.spot)
+  @history.push(@climber)
   if @taken_at is none and @lamp.is_touched_from(@climber.spot) { @taken_at = tick }
   if @taken_at is some(taken_at) and @climber.spot.is_at_door() {
     prove taken_at < @trail.size and @lamp.is_touched_from(@trail[taken_at])
@@ -215,6 +238,7 @@ fn Game.climb(edit self) {
     @trophies.push(Trophy { spot: @lamp.spot, taken_at })
     @lamp = @lamp.next(@ghosts, taken_at, edit @rng)
     (@phase, @climber, @trail, @taken_at) = (:ready, Climber.new(), [stair.start], none)
+    @history = [@climber]
   } else if tick == lap_ticks {
     @phase = :over
   }

@@ -244,3 +244,34 @@ test "the procession replays every lap together, the lost one too, and then begi
     }
   }
 }
+
+fn Game.expect_same_as(self, other: Game) {
+  expect @phase == other.phase and @replay_tick == other.replay_tick
+  expect @climber == other.climber and @trail == other.trail and @history == other.history
+  expect @lamp == other.lamp and @taken_at == other.taken_at
+  expect @ghosts == other.ghosts and @trophies == other.trophies
+  var rng = copy @rng, other_rng = copy other.rng
+  expect rng.below(1_000_000) == other_rng.below(1_000_000)
+}
+
+test "a rewind to any tick of a lost lap gives back the whole game as it was just after that tick" {
+  var game = Game.new(1)
+  for _ in 0..each(0, 1) { game.hop_to_top() }
+
+  // The climber hops up the stair, by way of the lamp, and turns back short of the door.
+  var games = List<Game>()
+  while game.phase is not :over {
+    games.push(game)
+    game.steer(if game.climber.spot.x < 500 { :right } else { :left })
+    if game.tick() % 3 == 0 { game.steer(:jump) }
+    game.advance()
+  }
+
+  for _ in 0..7 { game.advance() }
+  expect games.size == 400 and game.taken_at is not none and game.replay_tick == 7
+  for tick, earlier in games {
+    var rewound = copy game
+    rewound.rewind(tick)
+    rewound.expect_same_as(earlier)
+  }
+}
