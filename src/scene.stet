@@ -31,47 +31,64 @@ const title: List<Text> = [
 // How many pixels of stone show under the first step.
 const ground_depth = 2
 
-pub fn draw(edit frame: Frame, game: Game) {
-  if game.phase is :over { draw_procession(edit frame, game) } else { draw_lap(edit frame, game) }
+// `looked_at` is the tick that the hourglass shows, if it's open.
+pub fn draw(edit frame: Frame, game: Game, looked_at: Size? = none) {
+  if game.phase is :over and looked_at is none {
+    draw_procession(edit frame, game)
+  } else {
+    draw_lap(edit frame, game, looked_at)
+  }
 }
 
-fn draw_lap(edit frame: Frame, game: Game) {
+fn draw_lap(edit frame: Frame, game: Game, looked_at: Size?) {
   // Every ghost is drawn where it was on this tick of its lap, however many there are.
   claim every ghost in game.ghosts {
-    any draw_body(_, at, _) returned _ { at == ghost.path[(game.trail.size - 1) % ghost.path.size] }
+    any draw_body(_, at, _) returned _ {
+      at == ghost.path[(looked_at else (game.trail.size - 1)) % ghost.path.size]
+    }
   }
 
   claim before draw_lamp(_, at, _) { at == game.lamp.spot }
 
-  spot = game.climber.spot
-  var picture = backdrop(frame, spot, headroom: 14)
-  draw_doors(edit picture, is_open: game.taken_at is not none)
-  if game.taken_at is none { draw_hint(edit picture, game) }
-  for index, ghost in game.ghosts {
-    draw_body(edit picture, ghost.at(game.tick()), ghost_color(index))
-  }
+  // Only the ghosts go on into the future.
+  tick = looked_at else game.tick()
+  lived_tick = min(tick, game.tick())
+  spot = game.trail[lived_tick]
+  has_lamp = game.has_lamp_on(lived_tick)
 
-  if game.taken_at is none { draw_lamp(edit picture, game.lamp.spot, game.tick()) }
+  var picture = backdrop(frame, followed_on(game, tick), headroom: 14)
+  draw_doors(edit picture, is_open: has_lamp)
+  if not has_lamp { draw_hint(edit picture, game, tick) }
+  for index, ghost in game.ghosts { draw_body(edit picture, ghost.at(tick), ghost_color(index)) }
+  if not has_lamp { draw_lamp(edit picture, game.lamp.spot, lived_tick) }
 
   // The climber shines with the lamp, once it's taken.
-  draw_body(edit picture, spot, if game.taken_at is none { climber_color } else { lamp_color })
+  draw_body(edit picture, spot, if has_lamp { lamp_color } else { climber_color })
 
   // This picks the climber out of the crowd, even without colors.
   picture.badge(to_pixels(spot.x) + 1, to_pixels(spot.head()) + 1, "▾", climber_color)
-  if game.taken_at is none { draw_side_arrow(edit picture, game.lamp.spot) }
+  if not has_lamp { draw_side_arrow(edit picture, game.lamp.spot) }
   picture.show(edit frame)
-  if game.phase is :ready and game.ghosts.is_empty() and has_room_for_title(frame, picture, game) {
-    draw_title(edit frame)
+  is_first_screen = game.phase is :ready and game.ghosts.is_empty() and looked_at is none
+  if is_first_screen and has_room_for_title(frame, picture, game) { draw_title(edit frame) }
+}
+
+// The screen follows the climber, except that in the future it follows an untaken lamp's ghost.
+fn followed_on(game: Game, tick: Size) -> Spot {
+  if tick <= game.tick() { return game.trail[tick] }
+  match (game.taken_at, game.lamp.perch) {
+    (none, :head(index, _)) => game.ghosts[index].at(tick)
+    else => game.climber.spot
   }
 }
 
 // Numbers the ghost that the lamp was hung for, and draws a shadow where it will be.
-fn draw_hint(edit picture: Picture, game: Game) {
-  :head(index, tick) = game.lamp.perch else return
+fn draw_hint(edit picture: Picture, game: Game, tick: Size) {
+  :head(index, perch_tick) = game.lamp.perch else return
   ghost = game.ghosts[index]
-  draw_body(edit picture, ghost.at(tick), shadow_color)
+  draw_body(edit picture, ghost.at(perch_tick), shadow_color)
 
-  now = ghost.at(game.tick())
+  now = ghost.at(tick)
   picture.mark(to_pixels(now.x) + 1, to_pixels(now.head()) + 1, "{index + 1}", ghost_color(index))
 }
 

@@ -12,9 +12,9 @@ type Shot { pixels: Map<Place, Color> = Map(), marks: Map<Place, Char> = Map() }
 // The frame is tall enough that nothing scrolls, unless `size` is given.
 fn Shot.of(game: Game, size: (Int, Int) = (80, 40)) -> Shot { Shot.of_frame(frame_of(game, size)) }
 
-fn frame_of(game: Game, size: (Int, Int)) -> Frame {
+fn frame_of(game: Game, size: (Int, Int), looked_at: Size? = none) -> Frame {
   var frame = Frame.new(size)
-  draw(edit frame, game)
+  draw(edit frame, game, looked_at)
   frame
 }
 
@@ -420,4 +420,85 @@ test "the procession has no arrows to the side" {
     expect Shot.of(game, (10, 21)).arrows().is_empty()
     game.advance()
   }
+}
+
+test "each tick of a lost lap looks as it did then, on a screen that scrolls and one that doesn't" {
+  size = each((80, 21), (30, 8))
+  var game = game_after(1), frames = List<Frame>()
+  while game.phase is not :over {
+    frames.push(frame_of(game, size))
+    expect frame_of(game, size, game.tick()).runs() == frames[game.tick()].runs()
+    game.steer(if game.climber.spot.x < 500 { :right } else { :left })
+    if game.tick() % 3 == 0 { game.steer(:jump) }
+    game.advance()
+  }
+
+  expect frames.size == 400 and game.taken_at is not none
+  for tick, frame in frames { expect frame_of(game, size, tick).runs() == frame.runs() }
+  expect Shot.of_frame(frame_of(game, (80, 40), 400)).figures() == lap_figures(game, 400)
+}
+
+// Follows the bot for some turns of this lap, or until it has the lamp.
+fn set_off(edit game: Game, turns: Size) {
+  plan = bot.plan_lap(game) else panic("the bot is stuck")
+  for moves in plan.first_items(turns) {
+    if game.taken_at is not none { return }
+    for move in moves { game.steer(move) }
+    for _ in 0..bot.ticks_per_turn { game.advance() }
+  }
+}
+
+test "on a future tick the ghosts have moved on, and the climber, the lamp and the door haven't" {
+  (turns, has_lamp) = each((0, false), (5, false), (100, true))
+  var game = game_after(4)
+  set_off(edit game, turns)
+  expect game.ghosts.size == 4 and (game.taken_at is not none) == has_lamp
+
+  (x, y) = cell_over(game.climber.spot)
+  for tick in game.tick() + 1..=400 {
+    var figures = Map<Place, Color>()
+    paint_ghosts(edit figures, game, tick)
+    if not has_lamp { paint_lamp(edit figures, game.lamp.spot, gold) }
+    paint_body(edit figures, game.climber.spot, if has_lamp { gold } else { white })
+    figures.retain((place, _) => place != (x, y) and place != (x, y + 1))
+
+    shot = Shot.of_frame(frame_of(game, (80, 40), tick))
+    expect shot.figures() == figures and shot.places_of('▾') == [(x, y)]
+    lintel = place_of(Spot { x: 552, y: 160 })
+    expect figures.has(lintel)
+      or shot.pixels.get(lintel) == Color.numbered(if has_lamp { 84 } else { 95 })
+  }
+}
+
+test "with no ghosts, every future tick looks just like the present, down to the lamp's glow" {
+  size = each((80, 21), (30, 8))
+  var game = Game.new(1)
+  set_off(edit game, 5)
+  now = frame_of(game, size).runs()
+  for tick in game.tick()..=400 { expect frame_of(game, size, tick).runs() == now }
+}
+
+test "in the future a small screen follows the lamp's ghost, and the climber once the lamp is taken" {
+  var game = game_after(1)
+  for tick in 1..=400 {
+    // The screen is the one that a climber in the ghost's place would have.
+    ghost = game.ghosts[0].at(tick)
+    left = (ghost.x / 8 - 15).clamp(0, 42)
+    bottom = max(-2, ghost.y / 8 + 4 - 8).floor_div(2) * 2
+    whole = Shot.of_frame(frame_of(game, (80, 40), tick)).figures()
+    shot = Shot.of_frame(frame_of(game, (30, 8), tick))
+    expect shot.figures().all(((x, y), color) => whole.get((x + left + 4, y + bottom + 2)) == color)
+    expect shot.figures().values().has(:numbered(palette[0])) or ghost.x < 24
+  }
+
+  set_off(edit game, 100)
+  for tick in game.tick()..=400 {
+    expect Shot.of_frame(frame_of(game, (30, 8), tick)).places_of('▾')
+      == Shot.of(game, (30, 8)).places_of('▾')
+  }
+}
+
+test "the hourglass leaves out the title" {
+  expect frame_of(Game.new(7), (80, 21)).text().contains("C R O W D E D")
+  expect not frame_of(Game.new(7), (80, 21), each(0, 1)).text().contains("C R O W D E D")
 }
