@@ -90,10 +90,11 @@ pub fn Game.tick(self) -> Size { @trail.size - 1 }
 // Whether the lamp has been taken, and was by this tick.
 pub fn Game.has_lamp_on(self, tick: Size) -> Bool { @taken_at is some(taken) and taken <= tick }
 
-// How many ticks it is until this ghost is next under the lamp, or none if the timer wins first.
-pub fn Game.ticks_until_under_lamp(self, ghost: Ghost) -> Size? {
-  for tick in @tick()..lap_ticks {
-    if @lamp.is_in_reach_of(ghost.at(tick)) { return tick - @tick() }
+// How many ticks it is from `start` until this ghost is next under the lamp, or none if the timer
+// wins first.
+pub fn Game.ticks_until_under_lamp(self, ghost: Ghost, start: Size) -> Size? {
+  for tick in start..lap_ticks {
+    if @lamp.is_in_reach_of(ghost.at(tick)) { return tick - start }
   }
 
   none

@@ -20,6 +20,13 @@ test "q quits, and the terminal is put back" {
   expect Stdout.out.contains("jump")
 }
 
+test "q quits from the hourglass" {
+  run_as_written()
+  Stdin.after(1s, "z")
+  Stdin.after(2s, "q")
+  expect main() == 0 and Stdout.out.contains("Now")
+}
+
 test "Ctrl-C isn't a success" {
   run_as_written()
   Stdin.after(1s, "\x03")

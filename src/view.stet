@@ -20,26 +20,48 @@ const controls: List<(Key, Move)> = [
   (:char(' '), :jump),
 ]
 
+// How many ticks each key looks along the lap, while the hourglass is open.
+const looks: List<(Key, Int)> = [
+  (:left, -1),
+  (:char('a'), -1),
+  (:right, 1),
+  (:char('d'), 1),
+  (:down, -ticks_per_second),
+  (:char('s'), -ticks_per_second),
+  (:up, ticks_per_second),
+  (:char('w'), ticks_per_second),
+]
+
 // This runs again after every key or timer, so change the state only inside a handler.
 pub fn show(edit app: App) {
   // No key loses or changes a ghost before the timer has won.
   claim old app.game.phase is :over or (old app.game.ghosts).is_prefix_of(app.game.ghosts)
 
-  for (key, move) in controls {
-    if ui.is_pressed(key) { app.steer(move) }
+  if app.mode is :looking(_) {
+    for (key, ticks) in looks {
+      if ui.is_pressed(key) { app.look_along(ticks) }
+    }
+  } else {
+    for (key, move) in controls {
+      if ui.is_pressed(key) { app.steer(move) }
+    }
   }
 
   // r is close to w, a, s and d, so it does nothing until the game is over.
-  is_over = app.game.phase is :over
-  if is_over and ui.is_pressed(:char('r')) { app.restart() }
+  if shows_procession(app) and ui.is_pressed(:char('r')) { app.restart() }
+  if ui.is_pressed(:char('z')) { app.toggle_hourglass() }
   if ui.is_pressed(:char('q')) { ui.quit() }
   if ui.every("tick", tick_length) { app.advance() }
 
-  if is_over { show_score(app) } else { show_timer(app.game) }
-  ui.with_size(height: :fixed(1), (columns, _) => show_advice(app.game, columns))
-  ui.canvas((edit frame) => scene.draw(edit frame, app.game))
+  if shows_procession(app) { show_score(app) } else { show_timer(app) }
+  ui.with_size(height: :fixed(1), (columns, _) => show_advice(app, columns))
+  ui.canvas((edit frame) => scene.draw(edit frame, app.game, app.looked_at()))
   ui.label(key_help(app.game.phase), style: Style { dim: true }, align: :center)
 }
+
+fn shows_procession(app: App) -> Bool { app.game.phase is :over and app.mode is not :looking(_) }
+
+fn shown_tick(app: App) -> Size { app.looked_at() else app.game.tick() }
 
 fn show_score(app: App) {
   laps = app.game.ghosts.size.with_noun("lap", "laps")
@@ -49,8 +71,8 @@ fn show_score(app: App) {
 
 const timer_columns = 40
 
-fn show_timer(game: Game) {
-  ticks_left = lap_ticks - game.tick()
+fn show_timer(app: App) {
+  ticks_left = lap_ticks - shown_tick(app)
   filled = (ticks_left * timer_columns).ceil_div(lap_ticks)
   bar = "━".repeat(filled) + "·".repeat(timer_columns - filled)
   style = Style {
@@ -59,7 +81,7 @@ fn show_timer(game: Game) {
   }
 
   ui.label(
-    "Lap {game.ghosts.size + 1}  {seconds(ticks_left).pad_start(5)}  {bar}",
+    "Lap {app.game.ghosts.size + 1}  {seconds(ticks_left).pad_start(5)}  {bar}",
     style: style,
     align: :center,
   )
@@ -71,24 +93,33 @@ fn seconds(ticks: Size) -> Text {
   "{tenths / 10}.{tenths % 10}s"
 }
 
-fn show_advice(game: Game, columns: Size) {
-  (text, color): (Text, Color) = match (game.phase, game.lamp.perch) {
-    (:over, _) => ("Here comes the whole procession.", :usual)
-    _ if game.taken_at is not none =>
+fn show_advice(app: App, columns: Size) {
+  game = app.game
+  tick = shown_tick(app)
+  lead = if app.mode is :looking(_) { "{time_from_now(tick - game.tick())}  " } else { "" }
+  (text, color): (Text, Color) = match game.lamp.perch {
+    _ if shows_procession(app) => ("Here comes the whole procession.", :usual)
+    _ if game.has_lamp_on(tick) =>
       ("The door is open! Leave a jump for later, and get to the top.", :usual)
-    (_, :step) => ("Jump for the lamp, and then get to the door at the top.", :usual)
-    (_, :head(index, _)) => (countdown(game, index, columns), scene.ghost_color(index))
+    :step => ("Jump for the lamp, and then get to the door at the top.", :usual)
+    :head(index, _) => (countdown(game, index, tick, columns - lead.size), scene.ghost_color(index))
   }
 
-  ui.label(text, style: Style { color }, align: :center)
+  ui.label(lead + text, style: Style { color }, align: :center)
 }
 
-fn countdown(game: Game, index: Size, columns: Size) -> Text {
+fn time_from_now(ticks: Int) -> Text {
+  if ticks == 0 { return "Now" }
+  hundredths = ticks.abs() * 100 / ticks_per_second
+  "{hundredths / 100}.{(hundredths % 100).zero_pad(2)}s {if ticks < 0 { "back" } else { "ahead" }}"
+}
+
+fn countdown(game: Game, index: Size, tick: Size, columns: Int) -> Text {
   // A line that's too long is cut short with an ellipsis, which mustn't fall inside the number.
   name = "Ghost {index + 1}"
   if columns <= name.size { return "Ghost …" }
 
-  match game.ticks_until_under_lamp(game.ghosts[index]) {
+  match game.ticks_until_under_lamp(game.ghosts[index], tick) {
     some(ticks) => "{name} will be under the lamp in {seconds(ticks).pad_start(5)}."
     none => "{name} won't be under the lamp again in time."
   }

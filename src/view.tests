@@ -339,3 +339,195 @@ test "keys that spill over from one lap don't start the next" {
   player.press("d", 2)
   expect player.screen().contains("Lap 2  19.9s")
 }
+
+const left_key = "\x1b[D"
+const right_key = "\x1b[C"
+const up_key = "\x1b[A"
+const down_key = "\x1b[B"
+
+fn Player.line(edit self, row: Size) -> Text { @screen().lines()[row].trim() }
+
+// How many whole pixels along the climber is shown, on a screen of 80 columns.
+fn Player.pixels_along(edit self) -> Int {
+  column = @screen().lines().filter_map(line => line.char_list().find('▾')).first()
+  (column else panic("the climber is out of view")) - 5
+}
+
+// Plays the hopping lap up to this tick. It has → and Space before the first tick, and Space again
+// after every 20th. With seed 7 it takes the lamp on tick 73, and reaches the door on tick 140.
+fn Player.hop_until(edit self, end: Size) {
+  @press(right_key, 0)
+  for tick in @app.game.tick()..end {
+    @press(if tick % 20 == 0 { " " } else { "" }, 1)
+  }
+}
+
+// A player who has played the hopping lap and rested.
+fn Player.on_lap_two(size: (Int, Int) = (80, 24)) -> Player {
+  var player = Player.new(size, seed: 7)
+  player.hop_until(140)
+  player.press("", 15)
+  player
+}
+
+test "the hourglass stops the clock and looks back, and then the clock waits for a move" {
+  var player = Player.new(seed: 7)
+  player.press(right_key, 10)
+  player.press("z", 500)
+  expect player.pixels_along() == 5 and player.line(0).contains("19.5s")
+  expect player.line(1) == "Now  Jump for the lamp, and then get to the door at the top."
+
+  player.press(left_key.repeat(4), 3)
+  expect player.pixels_along() == 3 and player.line(0).contains("19.7s")
+  expect player.line(1).starts_with("0.20s back  Jump")
+
+  player.press(down_key, 3)
+  expect player.pixels_along() == 0 and player.line(0).contains("20.0s")
+  expect player.line(1).starts_with("0.50s back  Jump")
+  at_start = player.screen()
+  player.press(left_key, 3)
+  expect player.screen() == at_start
+
+  player.press("z", 500)
+  expect player.pixels_along() == 5 and player.line(0).contains("19.5s")
+  expect player.line(1).starts_with("Jump")
+  player.press(right_key, 1)
+  expect player.app.game.tick() == 11 and player.app.game.climber.spot.x == 44
+}
+
+test "the arrows and the letters both look along the lap, and other keys do nothing" {
+  (left, right, up, down) = each((left_key, right_key, up_key, down_key), ("a", "d", "w", "s"))
+  var player = Player.new()
+  player.press("s", 30)
+  player.press("z", 0)
+  for (keys, time) in [
+    (left, "0.05s back"),
+    (down, "1.05s back"),
+    (" rx", "1.05s back"),
+    (up, "0.05s back"),
+    (right, "Now"),
+    (right, "0.05s ahead"),
+    (up.repeat(19), "18.50s ahead"),
+    (right, "18.50s ahead"),
+    (left, "18.45s ahead"),
+  ] {
+    player.press(keys, 1)
+    expect player.line(1).starts_with("{time}  Jump")
+  }
+
+  // The Space didn't leave a jump waiting.
+  player.press("zs", 1)
+  expect player.app.game.tick() == 31 and player.app.game.climber.spot == stair.start
+}
+
+test "looking keeps a move that was made since the last tick" {
+  var player = Player.new()
+  player.press("s", 5)
+  player.press(" zaz", 9)
+  player.press("d", 1)
+  expect player.app.game.tick() == 6 and player.app.game.climber.spot == Spot { x: 4, y: 9 }
+}
+
+test "the hourglass shows where a ghost will be, with that tick's timer and countdown" {
+  var player = Player.on_lap_two()
+  waiting = player.screen()
+  player.press("z" + up_key.repeat(3) + right_key.repeat(13), 1)
+  expect player.line(0).contains("16.4s") and player.pixels_along() == 0
+  expect player.line(1) == "3.65s ahead  Ghost 1 will be under the lamp in  0.0s."
+  expect player.app.game.ghosts[0].at(73).x == player.app.game.lamp.spot.x
+  expect player.screen().lines()[2..23] != waiting.lines()[2..23]
+
+  // The ghost has gone round, so the scene is the one that the lap begins with.
+  player.press(up_key.repeat(3) + right_key.repeat(8), 1)
+  expect player.line(1).starts_with("7.05s ahead")
+  expect player.screen().lines()[2..23] == waiting.lines()[2..23]
+
+  player.press(up_key.repeat(14), 1)
+  expect player.line(0).contains(" 0.0s") and player.line(1).starts_with("20.00s ahead")
+  player.press("z", 30)
+  expect player.screen() == waiting and waiting.contains("Lap 2  20.0s")
+}
+
+test "each past tick has the timer, the hint and the scene that it had then" {
+  var player = Player.on_lap_two(), screens = List<Text>()
+  while player.app.game.climber.spot.x < 500 {
+    screens.push(player.screen())
+    player.press("d ", 1)
+  }
+
+  expect screens[0].contains("Ghost 1 will") and player.screen().contains("The door is open!")
+  player.press("z", 0)
+  for screen in screens.reversed() {
+    player.press("a", 0)
+    (now, then) = (player.screen(), screen.lines())
+    expect now.lines()[0] == then[0] and now.lines()[2..23] == then[2..23]
+    expect now.lines()[1].ends_with("s back  {then[1].trim()}")
+  }
+}
+
+test "looking ahead brings a high lamp and its ghost into view" {
+  var player = Player.new(seed: 7)
+  for _ in 0..10 { expect bot.play_lap(edit player.app.game) }
+  waiting = player.screen()
+  expect waiting.contains("▲") and not waiting.contains("▀▀▀)")
+
+  player.press("z", 0)
+  for _ in 0..400 {
+    if not player.line(1).ends_with(" 0.0s.") { player.press(right_key, 0) }
+  }
+
+  :head(index, _) = player.app.game.lamp.perch else panic("only the first lamp is over a step")
+  frame =
+    player.session.render((edit provider) => with ui.View = edit provider { show(edit player.app) })
+
+  scene_runs = frame.runs()[2..23].flat_map(runs => runs)
+  for color in [Color.numbered(220), scene.ghost_color(index)] {
+    expect scene_runs.any(run => run.style.color == color and run.text.contains("▀"))
+  }
+
+  expect player.line(1).ends_with(" 0.0s.") and not frame.text().contains("▲")
+  player.press("z", 1)
+  expect player.screen() == waiting
+}
+
+test "z is ignored in the rest after a lap" {
+  var player = Player.new(seed: 7)
+  player.hop_until(140)
+  for _ in 0..15 {
+    player.press("z", 1)
+    expect player.line(1).starts_with("Ghost 1")
+  }
+
+  player.press("z", 0)
+  expect player.line(1).starts_with("Now  Ghost 1")
+}
+
+test "the hourglass opens on a lost lap, and closes on the procession where it was" {
+  var player = Player.on_lap_two()
+  player.press(down_key, 400 + 33)
+  procession = player.screen()
+  expect procession.contains("The timer wins") and player.app.game.replay_tick == 33
+
+  player.press("z", 10)
+  lost_lap = player.screen()
+  expect player.line(0).starts_with("Lap 2   0.0s") and player.line(1).starts_with("Now  Ghost 1")
+  player.press(right_key + "r", 10)
+  expect player.screen() == lost_lap
+
+  player.press("sz", 0)
+  expect player.screen() == procession
+  player.press("", 1)
+  expect player.app.game.replay_tick == 34
+}
+
+test "the time at the start of a short status line doesn't cut ghost 10 to 1" {
+  var player = Player.new()
+  for _ in 0..10 { expect bot.play_lap(edit player.app.game) }
+  (keys, lead) = each(("z", "Now  "), ("zd", "0.05s ahead  "))
+  player.press(keys, 0)
+  for columns in 1..=30 {
+    var narrow = Player { ..Player.new((columns, 4)), app: player.app }
+    fits = columns > lead.size + 8
+    expect narrow.line(1).contains("1") == fits and narrow.line(1).contains("Ghost 10") == fits
+  }
+}
