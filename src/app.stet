@@ -6,18 +6,25 @@ import ./game { Game, lap_ticks }
 // lap.
 const rest_ticks = 15
 
+// A game begins with this many too.
+const max_rewinds = 3
+
 // No time passes while the hourglass is `looking` at a tick. A lap is then `paused` until a move.
 pub type Mode = playing | looking(tick: Size) | paused
 
 pub type App {
   pub game: Game,
   pub readonly mode: Mode = :playing,
+  // These two are kept out of the game, so that a rewind can't take them back.
+  pub readonly rewinds: Int = max_rewinds,
+  has_rewound_this_lap: Bool = false,
   // Each game has the seed after the last one's.
   seed: Int,
   best_before: Size = 0,
   rest_ticks_left: Size = 0,
 }
   claim if @mode is :looking(tick) { tick <= 400 }
+  claim 0 <= @rewinds <= 3
 
 pub fn App.new(seed: Int) -> App { App { game: Game.new(seed), seed } }
 
@@ -34,6 +41,7 @@ pub fn App.looked_at(self) -> Size? {
 pub fn App.steer(edit self, move: Move) {
   proved require @mode is not :looking(_)
   claim @game.ghosts == old @game.ghosts and @game.trail == old @game.trail
+  claim identical(self, App { ..old self, game: @game, mode: @mode })
 
   if @is_resting() { return }
   @mode = :playing
@@ -53,11 +61,23 @@ pub fn App.advance(edit self) {
   // None passes in the hourglass, or afterward until a move.
   claim if old @mode is not :playing { identical(self, old self) }
 
+  // Time costs no rewinds, and a lap that's finished without one earns one.
+  claim if @game.ghosts.size == (old @game.ghosts).size {
+    @rewinds == old @rewinds and @has_rewound_this_lap == old @has_rewound_this_lap
+  } else {
+    earned = if old @has_rewound_this_lap { 0 } else { 1 }
+    @rewinds == min(old @rewinds + earned, 3) and not @has_rewound_this_lap
+  }
+
   if @mode is not :playing { return }
   if @rest_ticks_left > 0 { @rest_ticks_left -= 1 }
   laps = @game.ghosts.size
   @game.advance()
-  if @game.ghosts.size > laps { @rest_ticks_left = rest_ticks }
+  if @game.ghosts.size > laps {
+    @rest_ticks_left = rest_ticks
+    if not @has_rewound_this_lap { @rewinds = min(@rewinds + 1, max_rewinds) }
+    @has_rewound_this_lap = false
+  }
 }
 
 // Opens the hourglass on the present, or closes it.
@@ -79,12 +99,38 @@ pub fn App.look_along(edit self, ticks: Int) {
   if @mode is :looking(tick) { @mode = :looking((tick + ticks).clamp(0, lap_ticks)) }
 }
 
+// The tick that a rewind would go back to, or none if there can't be one now.
+pub fn App.rewind_target(self) -> Size? {
+  tick = try @looked_at()
+  if tick < @game.tick() and @rewinds > 0 { tick } else { none }
+}
+
+pub fn App.rewind(edit self) {
+  // It goes back to the past tick that's shown and costs exactly one, or else it does nothing.
+  claim if old @mode is :looking(tick) and tick < (old @game.trail).size - 1 and old @rewinds > 0 {
+    @game.trail == (old @game.trail)[..tick + 1]
+      and @rewinds == old @rewinds - 1
+      and @has_rewound_this_lap
+      and @mode is :paused
+  } else {
+    identical(self, old self)
+  }
+
+  claim @game.ghosts == old @game.ghosts
+
+  tick = @rewind_target() else return
+  @game.rewind(tick)
+  (@mode, @rewinds, @has_rewound_this_lap) = (:paused, @rewinds - 1, true)
+}
+
 pub fn App.restart(edit self) {
   // Only the timer ends a game.
-  proved require @game.phase is :over
+  proved require @game.phase is :over and @mode is not :looking(_)
   claim @best() == (old self).best() and @game.ghosts.is_empty() and @game.phase is :ready
+  claim @rewinds == 3 and not @has_rewound_this_lap
 
   @best_before = @best()
   @seed = @seed +% 1
   @game = Game.new(@seed)
+  (@rewinds, @has_rewound_this_lap) = (max_rewinds, false)
 }

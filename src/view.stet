@@ -41,6 +41,8 @@ pub fn show(edit app: App) {
     for (key, ticks) in looks {
       if ui.is_pressed(key) { app.look_along(ticks) }
     }
+
+    if ui.is_pressed(:enter) { app.rewind() }
   } else {
     for (key, move) in controls {
       if ui.is_pressed(key) { app.steer(move) }
@@ -80,8 +82,9 @@ fn show_timer(app: App) {
     color: if ticks_left <= 5 * ticks_per_second { :red } else { :usual },
   }
 
+  time = seconds(ticks_left).pad_start(5)
   ui.label(
-    "Lap {app.game.ghosts.size + 1}  {seconds(ticks_left).pad_start(5)}  {bar}",
+    "Lap {app.game.ghosts.size + 1}  {time}  Rewinds {app.rewinds}  {bar}",
     style: style,
     align: :center,
   )

@@ -56,7 +56,7 @@ test "the timer counts down from the first key" {
   player.press("", 10)
   expect player.screen().contains("Lap 1  20.0s")
   player.press("s", 30)
-  expect player.screen().contains("Lap 1  18.5s  {"━".repeat(37)}···")
+  expect player.screen().contains("Lap 1  18.5s  Rewinds 3  {"━".repeat(37)}···")
 }
 
 // These keys can't finish a lap, since none of them runs to the right.
@@ -109,7 +109,7 @@ test "the title shows until the first move" {
 test "at 80 by 24 the first screen has the title, the lamp and the whole stair" {
   var player = Player.new(seed: 7)
   expect player.screen().lines() == [
-    "             Lap 1  20.0s  ━━━━━━━━━━━━━━━━━━━━━━━━━━━━━━━━━━━━━━━━",
+    "       Lap 1  20.0s  Rewinds 3  ━━━━━━━━━━━━━━━━━━━━━━━━━━━━━━━━━━━━━━━━",
     "            Jump for the lamp, and then get to the door at the top.",
     "                                            ┊",
     "               T H E   C R O W D E D   E N D L E S S   S T A I R               ·",
@@ -344,6 +344,7 @@ const left_key = "\x1b[D"
 const right_key = "\x1b[C"
 const up_key = "\x1b[A"
 const down_key = "\x1b[B"
+const enter_key = "\r"
 
 fn Player.line(edit self, row: Size) -> Text { @screen().lines()[row].trim() }
 
@@ -389,7 +390,7 @@ test "the hourglass stops the clock and looks back, and then the clock waits for
   expect player.screen() == at_start
 
   player.press("z", 500)
-  expect player.pixels_along() == 5 and player.line(0).contains("19.5s")
+  expect player.pixels_along() == 5 and player.line(0).contains("19.5s  Rewinds 3")
   expect player.line(1).starts_with("Jump")
   player.press(right_key, 1)
   expect player.app.game.tick() == 11 and player.app.game.climber.spot.x == 44
@@ -433,19 +434,20 @@ test "the hourglass shows where a ghost will be, with that tick's timer and coun
   waiting = player.screen()
   player.press("z" + up_key.repeat(3) + right_key.repeat(13), 1)
   expect player.line(0).contains("16.4s") and player.pixels_along() == 0
+  player.press(enter_key, 1)
   expect player.line(1) == "3.65s ahead  Ghost 1 will be under the lamp in  0.0s."
   expect player.app.game.ghosts[0].at(73).x == player.app.game.lamp.spot.x
   expect player.screen().lines()[2..23] != waiting.lines()[2..23]
 
   // The ghost has gone round, so the scene is the one that the lap begins with.
-  player.press(up_key.repeat(3) + right_key.repeat(8), 1)
+  player.press(up_key.repeat(3) + right_key.repeat(8) + enter_key, 1)
   expect player.line(1).starts_with("7.05s ahead")
   expect player.screen().lines()[2..23] == waiting.lines()[2..23]
 
-  player.press(up_key.repeat(14), 1)
+  player.press(up_key.repeat(14) + enter_key, 1)
   expect player.line(0).contains(" 0.0s") and player.line(1).starts_with("20.00s ahead")
   player.press("z", 30)
-  expect player.screen() == waiting and waiting.contains("Lap 2  20.0s")
+  expect player.screen() == waiting and waiting.contains("Lap 2  20.0s  Rewinds 3")
 }
 
 test "each past tick has the timer, the hint and the scene that it had then" {
@@ -511,7 +513,7 @@ test "the hourglass opens on a lost lap, and closes on the procession where it w
   player.press("z", 10)
   lost_lap = player.screen()
   expect player.line(0).starts_with("Lap 2   0.0s") and player.line(1).starts_with("Now  Ghost 1")
-  player.press(right_key + "r", 10)
+  player.press(right_key + "r" + enter_key, 10)
   expect player.screen() == lost_lap
 
   player.press("sz", 0)
@@ -530,4 +532,126 @@ test "the time at the start of a short status line doesn't cut ghost 10 to 1" {
     fits = columns > lead.size + 8
     expect narrow.line(1).contains("1") == fits and narrow.line(1).contains("Ghost 10") == fits
   }
+}
+
+fn Player.rewind_to(edit self, tick: Size) {
+  back = @app.game.tick() - tick
+  @press("z" + down_key.repeat(back / 20) + left_key.repeat(back % 20) + enter_key, 0)
+}
+
+test "a rewind hangs in the air until a move, and keeps a jump key that was waiting by then" {
+  (tick, height_on_20) = each((18, 9), (17, 0))
+  var player = Player.new(seed: 7)
+  player.press(" ", 17)
+  player.press(" ", 13)
+  expect player.app.game.trail[19].y == 0 and player.app.game.trail[20].y == 9
+
+  player.rewind_to(tick)
+  player.press("", 50)
+  expect player.app.game.tick() == tick and player.app.game.climber.spot.y > 0
+  expect player.line(0).contains("Rewinds 2") and player.line(1).starts_with("Jump")
+
+  player.press(down_key, 30 - tick)
+  trail = player.app.game.trail
+  expect trail[18].y > 0 and trail[19].y == 0 and trail[20].y == height_on_20
+  expect trail[19..].all(spot => spot.y == 0) == (tick == 17)
+}
+
+test "a rewind gives the lamp back only if it was taken later" {
+  (tick, x, has_lamp) = each((72, 288, false), (73, 292, true))
+  var player = Player.new(seed: 7)
+  player.hop_until(100)
+  expect player.app.game.taken_at == 73
+  player.rewind_to(tick)
+  player.press(down_key, 30)
+  expect player.app.game.climber.spot == Spot { x, y: 64 }
+  expect player.line(1).starts_with("The door is open!") == has_lamp
+  expect player.screen().contains("█▀█▀█") != has_lamp and player.screen().contains("┊") != has_lamp
+}
+
+test "what's rewound is in no ghost and hangs no lamp, and a lap with no rewind earns one" {
+  plain = Player.on_lap_two()
+  var player = Player.new(seed: 7)
+  player.hop_until(50)
+  for _ in 0..15 { player.press(down_key + " ", 10) }
+  expect player.app.game.tick() == 200
+  player.rewind_to(50)
+  player.hop_until(140)
+  expect player.app.game.ghosts == plain.app.game.ghosts
+  expect player.app.game.ghosts[0].path.size == 141
+  expect player.app.game.lamp == plain.app.game.lamp and player.app.game.lamp.spot.x == 292
+  expect player.line(0).starts_with("Lap 2  20.0s  Rewinds 2")
+
+  for lap in 3..=4 {
+    player.press("", 15)
+    plan = bot.plan_lap(player.app.game) else panic("the bot is stuck")
+    for turn in plan {
+      player.press("zawz", 0)
+      for move in turn { player.app.steer(move) }
+      player.press("", bot.ticks_per_turn)
+    }
+
+    expect player.line(0).starts_with("Lap {lap}  20.0s  Rewinds 3")
+  }
+}
+
+test "a rewind takes a lost lap up again, and the procession has just what was kept" {
+  var player = Player.new(seed: 7)
+  player.press(down_key, 400 + 25)
+  player.press("z" + down_key + down_key + enter_key, 50)
+  expect player.line(0).starts_with("Lap 1   2.0s  Rewinds 2")
+  player.press(" ", 39)
+  expect player.line(0).starts_with("Lap 1   0.1s")
+  player.press("", 1)
+  expect player.line(0).starts_with("The timer wins")
+
+  for tick in 0..=400 {
+    [walker] = player.app.game.procession() else panic("there's only one lap")
+    expect walker.x == 0 and (walker.y > 0) == (360 < tick < 379)
+    player.press("", 1)
+  }
+}
+
+test "with no rewinds left the hourglass only looks, and a new game has three again" {
+  var player = Player.new(seed: 7)
+  player.press(down_key, 30)
+  for tick in [25, 20, 10] { player.rewind_to(tick) }
+  expect player.line(0).starts_with("Lap 1  19.5s  Rewinds 0")
+
+  player.rewind_to(9)
+  expect player.line(1).starts_with("0.05s back")
+  player.press(up_key + enter_key, 1)
+  expect player.line(1).starts_with("0.95s ahead")
+
+  player.press("z" + down_key, 390)
+  player.rewind_to(380)
+  expect player.line(0).contains("Rewinds 0") and player.line(1).starts_with("1.00s back")
+  player.press("zr", 0)
+  expect player.line(0).starts_with("Lap 1  20.0s  Rewinds 3")
+}
+
+test "Enter does nothing on the present, or with the hourglass closed" {
+  var player = Player.new()
+  player.press("d", 10)
+  for keys in ["", "z", "az"] {
+    player.press(keys, 0)
+    screen = player.screen()
+    player.press(enter_key, 0)
+    expect player.screen() == screen and screen.contains("19.5s  Rewinds 3")
+  }
+}
+
+test "a rewind to the lap's start forgets the first move, and still counts as spent" {
+  var player = Player.new(seed: 7)
+  first_screen = player.screen()
+  player.press("d ", 10)
+  player.rewind_to(0)
+  player.press("", 5)
+  expect player.screen() == first_screen.replace("Rewinds 3", "Rewinds 2")
+  player.press("s", 1)
+  expect player.app.game.climber.spot == stair.start
+
+  player.rewind_to(0)
+  player.hop_until(140)
+  expect player.line(0).starts_with("Lap 2  20.0s  Rewinds 1")
 }
