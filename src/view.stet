@@ -3,7 +3,7 @@ import extra/term_ui as ui
 import extra/tui { Color, Key, Style }
 import ./app { App }
 import ./climber { Move }
-import ./game { Game, Phase, lap_ticks, ticks_per_second }
+import ./game { Game, lap_ticks, ticks_per_second }
 import ./scene
 
 const tick_length = 1s / ticks_per_second
@@ -58,7 +58,7 @@ pub fn show(edit app: App) {
   if shows_procession(app) { show_score(app) } else { show_timer(app) }
   ui.with_size(height: :fixed(1), (columns, _) => show_advice(app, columns))
   ui.canvas((edit frame) => scene.draw(edit frame, app.game, app.looked_at()))
-  ui.label(key_help(app.game.phase), style: Style { dim: true }, align: :center)
+  ui.label(key_help(app), style: Style { dim: true }, align: :center)
 }
 
 fn shows_procession(app: App) -> Bool { app.game.phase is :over and app.mode is not :looking(_) }
@@ -128,10 +128,29 @@ fn countdown(game: Game, index: Size, tick: Size, columns: Int) -> Text {
   }
 }
 
-fn key_help(phase: Phase) -> Text {
-  match phase {
-    :ready => "← → run   ↓ stop   Space jump   q quit   (The clock waits for your move.)"
-    :climbing => "← → run   ↓ stop   Space jump   q quit"
-    :over => "r play again   q quit"
+// Names just the keys that work now, in at most 80 columns.
+fn key_help(app: App) -> Text {
+  if app.mode is :looking(tick) { return hourglass_help(tick, app.rewind_target() is not none) }
+  if app.game.phase is :over { return "r play again   z hourglass   q quit" }
+
+  keys = if app.is_resting() {
+    "q quit"
+  } else {
+    "← → run   ↓ stop   Space jump   z hourglass   q quit"
   }
+
+  is_waiting = app.game.phase is :ready or app.mode is :paused
+  if is_waiting { "{keys}   (The clock is waiting.)" } else { keys }
+}
+
+fn hourglass_help(tick: Size, can_rewind: Bool) -> Text {
+  arrows = if tick == 0 {
+    "→ one tick   ↑ one second"
+  } else if tick == lap_ticks {
+    "← one tick   ↓ one second"
+  } else {
+    "← → one tick   ↓ ↑ one second"
+  }
+
+  "{arrows}   {if can_rewind { "Enter rewind   " } else { "" }}z close   q quit"
 }

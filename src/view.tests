@@ -132,7 +132,7 @@ test "at 80 by 24 the first screen has the title, the lamp and the whole stair" 
     "   █▄█▄█              ▀▀▀▀▀▀▀▀▀█████████████████████████████████████████████████",
     "   █▄▀▄█     ▀▀▀▀▀▀▀▀▀██████████████████████████████████████████████████████████",
     "    ▀▀▀▀▀▀▀▀▀███████████████████████████████████████████████████████████████████",
-    "   ← → run   ↓ stop   Space jump   q quit   (The clock waits for your move.)",
+    " ← → run   ↓ stop   Space jump   z hourglass   q quit   (The clock is waiting.)",
   ]
 }
 
@@ -619,13 +619,14 @@ test "with no rewinds left the hourglass only looks, and a new game has three ag
   expect player.line(0).starts_with("Lap 1  19.5s  Rewinds 0")
 
   player.rewind_to(9)
-  expect player.line(1).starts_with("0.05s back")
+  expect player.line(1).starts_with("0.05s back") and not player.line(23).contains("Enter")
   player.press(up_key + enter_key, 1)
   expect player.line(1).starts_with("0.95s ahead")
 
   player.press("z" + down_key, 390)
   player.rewind_to(380)
   expect player.line(0).contains("Rewinds 0") and player.line(1).starts_with("1.00s back")
+  expect not player.line(23).contains("Enter")
   player.press("zr", 0)
   expect player.line(0).starts_with("Lap 1  20.0s  Rewinds 3")
 }
@@ -654,4 +655,30 @@ test "a rewind to the lap's start forgets the first move, and still counts as sp
   player.rewind_to(0)
   player.hop_until(140)
   expect player.line(0).starts_with("Lap 2  20.0s  Rewinds 1")
+}
+
+test "the bottom line names the keys that work, and says when the clock is waiting" {
+  running = "← → run   ↓ stop   Space jump   z hourglass   q quit"
+  waiting = "{running}   (The clock is waiting.)"
+  var player = Player.new(seed: 7)
+  player.hop_until(140)
+  for (keys, ticks, help) in [
+    ("", 14, "q quit   (The clock is waiting.)"),
+    ("", 1, waiting),
+    ("z", 0, "→ one tick   ↑ one second   z close   q quit"),
+    ("zs", 30, running),
+    ("z", 0, "← → one tick   ↓ ↑ one second   z close   q quit"),
+    ("d", 0, "← → one tick   ↓ ↑ one second   z close   q quit"),
+    ("s", 0, "← → one tick   ↓ ↑ one second   Enter rewind   z close   q quit"),
+    ("s", 0, "→ one tick   ↑ one second   Enter rewind   z close   q quit"),
+    ("z", 5, waiting),
+    ("s", 0, running),
+    ("za{enter_key}", 5, waiting),
+    ("s", 371, "r play again   z hourglass   q quit"),
+    ("z", 0, "← one tick   ↓ one second   z close   q quit"),
+    ("a", 0, "← → one tick   ↓ ↑ one second   Enter rewind   z close   q quit"),
+  ] {
+    player.press(keys, ticks)
+    expect player.line(23) == help
+  }
 }
