@@ -28,11 +28,19 @@ fn main() {
   var screen = tui.Pane.new(80, 24, 0)
   wait_for(terminal, edit screen, "Lap 1  20.0s")
 
-  // Stand on the first step until the timer wins, and then begin again.
+  // Stand on the first step until the timer wins.
   terminal.add("s".bytes)
   wait_for(terminal, edit screen, "The timer wins. You finished 0 laps")
+
+  // Take the lost lap up again a second earlier, lose it once more, and then begin again.
+  terminal.add("z\x1b[B".bytes)
+  wait_for(terminal, edit screen, "1.00s back")
+  terminal.add("\r".bytes)
+  wait_for(terminal, edit screen, "Lap 1   1.0s  Rewinds 2")
+  terminal.add(" ".bytes)
+  wait_for(terminal, edit screen, "The timer wins. You finished 0 laps")
   terminal.add("r".bytes)
-  wait_for(terminal, edit screen, "Lap 1  20.0s")
+  wait_for(terminal, edit screen, "Lap 1  20.0s  Rewinds 3")
   terminal.add("q".bytes)
 
   // Read to the end, since it can't end while the terminal's buffer is full.
