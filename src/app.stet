@@ -26,7 +26,11 @@ pub type App {
   claim if @mode is :looking(tick) { tick <= 400 }
   claim 0 <= @rewinds <= 3
 
-pub fn App.new(seed: Int) -> App { App { game: Game.new(seed), seed } }
+pub fn App.new(seed: Int) -> App {
+  claim result.rewinds == 3 and not result.has_rewound_this_lap
+
+  App { game: Game.new(seed), seed }
+}
 
 // The most laps that any game of this sitting has finished.
 pub fn App.best(self) -> Size { max(@best_before, @game.ghosts.size) }

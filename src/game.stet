@@ -77,8 +77,26 @@ spec fn is_whole_lap(path: [Spot], trophy: Trophy) -> Bool {
     and -32 <= path[trophy.taken_at].y - trophy.spot.y <= 16
 }
 
+// Whether no move has been made since the latest tick of this lap, or since its start.
+pub spec fn Game.is_just_after_tick(self) -> Bool {
+  @climber == @history[@trail.size - 1]
+    and @phase == if @trail.size == 1 { Phase.ready } else { Phase.climbing }
+}
+
+// Whether this is the same lap of the same game as `earlier`, and has kept all of its ticks.
+pub spec fn Game.continues(self, earlier: Game) -> Bool {
+  earlier.trail.is_prefix_of(@trail)
+    and earlier.history.is_prefix_of(@history)
+    and @lamp == earlier.lamp
+    and @ghosts == earlier.ghosts
+    and @trophies == earlier.trophies
+    and identical(@rng, earlier.rng)
+}
+
 // The seed decides where the lamps hang, among the places that the rules allow.
 pub fn Game.new(seed: Int) -> Game {
+  claim result.is_just_after_tick()
+
   var rng = random.new(seed)
   first_lamp = lamp.first(edit rng)
   Game { lamp: first_lamp, rng }
@@ -115,6 +133,7 @@ pub fn Game.steer(edit self, move: Move) {
 pub fn Game.rewind(edit self, tick: Size) {
   proved require tick < @tick()
   claim @ghosts == old @ghosts and @lamp == old @lamp and @trail == (old @trail)[..tick + 1]
+  claim @is_just_after_tick() and (old self).continues(self)
 
   if not @has_lamp_on(tick) { @taken_at = none }
   @phase = if tick == 0 { :ready } else { :climbing }
@@ -159,6 +178,10 @@ pub fn Game.advance(edit self) {
         and @climber.spot == stair.start
     }
   }
+
+  // A rewind can come back to any tick but the timer's last, and finds it as it was left.
+  claim if old @phase is :climbing and @phase is not :over { @is_just_after_tick() }
+  claim if @ghosts.size == (old @ghosts).size { @continues(old self) }
 
   // Nobody is left waiting at the door with the lamp.
   claim if old @phase is :climbing and @taken_at is not none { not @climber.spot.is_at_door() }
