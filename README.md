@@ -11,6 +11,7 @@ A game for the terminal. The top of this staircase puts you back on its first st
 | ← → or a d | Run. One tap is enough, and you keep going |
 | ↓ or s | Stop. Landing on a head stops you too |
 | Space, ↑ or w | Jump. Each step takes one |
+| z | Open or close the hourglass |
 | r | Play again, once the timer has won |
 | q | Quit |
 
@@ -18,19 +19,38 @@ The clock waits for your first move on each lap, so look before you go. A shadow
 
 Ghosts block and shove you from the side. A head lifts you when it jumps, but walks out from under you when it runs. So make ghosts that are easy to use: stand still for a moment, then jump on the spot, and a later you can ride that jump and jump again from its top. Lamps go over such places when they're at the right height. If you miss a ghost, it comes round again, and the countdown says if that will be too late.
 
+## The hourglass
+`z` stops the clock and opens the hourglass, which shows one tick of this lap. There are 20 ticks to a second. Looking is free.
+
+| Key | What it does in the hourglass |
+|-|-|
+| ← → or a d | Show the tick before or after |
+| ↓ ↑ or s w | Go a second back or ahead |
+| Enter | Rewind to the past tick that's shown |
+| z | Close it, and go back to the present |
+
+A past tick looks as it did then. A future one shows where the ghosts will be, while you, the lamp and the door stay as you are. The screen then follows the ghost that the lamp was hung for, so you can see a high lamp before you set off.
+
+A rewind makes that tick the present, with your run and your jump as they were. What came later is forgotten, and is in no ghost. After you rewind or close the hourglass, the clock waits for your next move, even in mid-air. Finished laps can't be rewound, but a lost one can: when the timer wins, `z` opens the hourglass on that lap, and a rewind takes the game up again.
+
+Each game begins with three rewinds, which the top line counts. Finishing a lap without spending one earns one, up to three.
+
 ## What's proved
 The numbers are those of the rules in NOTES.md. A proof covers the calls that return, so it doesn't rule out a crash.
 
-1. **Ghosts.** Every tick of a lap is recorded, a finished lap becomes a ghost with exactly that recording, and no key or tick changes a ghost. The code that draws a lap or the procession puts a body at every ghost's recorded position for that tick, however many there are. That proof stops at the position, before it's turned into pixels.
+1. **Ghosts.** Every tick of a lap is recorded, a finished lap becomes a ghost with exactly that recording, and no key or tick changes a ghost. The code that draws a lap, the hourglass or the procession puts a body at every ghost's recorded position for that tick, however many there are. That proof stops at the position, before it's turned into pixels.
 2. **Reach.** Each lamp is straight above a step, or a place that a ghost's head reaches within a lap's time, by no more than one jump's height. There's always such a place, and a climber on that head touches the lamp at once or from a jump's height above it. Any step or head that you land on gives you footing, and a standing jump from there rises by exactly that height if there are no ghosts, and by at least that height whatever they do. How high a jumping ghost lifts its rider is only tested. Nothing promises that you can get onto a head in time.
 3. **Height.** The first lamp is five pixels above the stairs, and each later one is three more.
 4. **Solid things.** You're never inside a step. On every tick, and for every ghost, even one that's going round, you don't fall through a head that was under your feet or move deeper into a ghost that was beside you, which means level with you and overlapping half of you or less. Only the stair or a ghost that's really there stops or shoves you, where "there" allows for the pixel and a half that a ghost can fall in a tick. Given the ghosts' moves for a tick, a ghost beside you comes deeper only if you have nowhere to go, you're not pushed if you have room to stay, a deeper overlap never holds you back, and you don't stand on air. All this goes by where the ghost was at the start of the tick, and leaves out one that you meet from below.
 5. **Laps.** A lap is finished when you're in the doorway and have touched its lamp, and only then. You're then back on the first step.
 6. **The timer.** The game is over exactly when a lap has used up its 400 ticks, and `r` can't start another before then. The procession then goes through every tick of every lap, in order, with the lost lap among them.
+7. **Looking and rewinding.** Opening the hourglass, looking and closing it change nothing in the game, and no time passes while it's open. Whatever moves, ticks, looks and shorter rewinds come after a tick, a rewind to that tick gives back the whole game exactly as it was just after it, down to the random numbers that later lamps are hung by. That's for one rewind. That whole games then match ones with just the kept moves is only tested.
+8. **Rewinds.** A game begins with three, and you always have from none to three. A rewind happens only on a past tick when you have one, and costs exactly one. No move, look or tick costs any, and finishing a lap earns one, up to three, exactly when you spent none in it.
 
 ## What's only tested
 - **The picture.** Tests read back the pixels of every ghost, lamp and climber on each tick of whole laps and processions, with up to twelve ghosts, and compare them with the recordings. Others check the steps, the door, the hint's shadow and number, scrolling, and on screens of many sizes the title and the arrows to a lamp that's out of view. The countdown is compared with what its ghost really does, on every tick of a lap.
-- **Keys and time.** Which key makes which move, that 400 ticks take 20 seconds, the rest after a lap, the status lines, `--seed`, and giving the terminal back.
+- **The hourglass.** Each past tick is compared with the screen that it had then, and each future one with the recordings. Games of generated keys, looks and rewinds are compared with a model that replays just the kept moves on a new game. Other tests check which tick each key shows, whom the screen follows, and that the clock waits afterward.
+- **Keys and time.** Which key does what, that 400 ticks take 20 seconds, the rest after a lap, the status lines, `--seed`, and giving the terminal back.
 - **How it feels.** How fast you fall, early and late jumps, stopping on a head, which way you're shoved, and which of the allowed places gets the lamp.
 - **That it can be won.** A bot that presses keys five times a second wins ten laps on each of three seeds.
 
@@ -41,6 +61,7 @@ Indexes and arithmetic that aren't proved safe are checked as the game runs.
 |-|-|
 | stair.stet, climber.stet | The shape of the stair, and running and jumping among ghosts |
 | ghost.stet, lamp.stet | A recorded lap, and where the next lamp hangs |
-| game.stet, app.stet | Laps, the timer and the procession, and one game after another |
+| game.stet, app.stet | Laps, the timer and the procession, and the hourglass and one game after another |
+| detour.stet | The proof that what's rewound leaves no trace |
 | picture.stet, scene.stet | Pixels on a terminal, and what's drawn with them |
 | view.stet, main.stet | Keys and status lines, and taking over the terminal |
