@@ -1,5 +1,8 @@
 # Notes
 
+## Open question
+Where should a lamp go when no ghost is both past the first step and under it over a different step? That happens if you've only ever been high enough in one place. The ticket doesn't say, and rules 2 and 3 leave no other height or perch. For now it goes over a ghost that isn't past the first step, if that's a different step. Only if there's none does it stay over the last lamp's step.
+
 ## Rules that must always hold
 1. A ghost is exactly where I was on that tick of its lap, whatever happens around it, and every lap that I finish leaves one.
 2. Each lamp is straight above a step, or a place that a ghost's head really reaches in time, by no more than one jump.
@@ -9,6 +12,8 @@
 6. The game ends when the lap timer runs out, and never sooner. Then all of my laps are replayed together. Only a rewind takes that game up again.
 7. However I look and rewind, my laps, ghosts, lamps and procession are exactly those of a game with the same seed in which I made only the moves that I kept, on the same ticks.
 8. Each rewind costs exactly one, nothing else costs any, and I never have more than three or fewer than none.
+9. Each later lamp hangs over a different step from the one that I've just taken, unless rules 2 and 3 leave it no other.
+10. The same seed and the same kept moves always give the same lamps. A game's first lamp depends on its seed alone.
 
 ## Other rules
 - The lamp must be taken to open the door.
@@ -26,7 +31,9 @@
 - Reaching the door on the timer's last tick counts.
 - The first lamp is 5 pixels above its step, and each later one is 3 more. A body is 4 pixels tall, and a jump lifts it by about 5½.
 - A head is "under the lamp" when it's straight below it: no higher than the lamp's foot, and no lower than a jump lifts the feet. Hanging a lamp, the shadow and the countdown all go by that.
-- Each later lamp goes over a ghost that's past the first step, would be under it, and hasn't moved sideways for eight ticks, at random among all such ticks. If there's none, it goes over the newest ghost, on the latest tick when that would be under it, up to and including the one on which it took its lamp.
+- A lamp's step is the one that its height is measured from, so one that's astride two is over the higher. Only the last lamp's step is left out.
+- Each later lamp goes over a ghost that's past the first step, would be under it over a different step, and hasn't moved sideways for eight ticks, at random among all such ticks of all ghosts. If there's none, a passing ghost will do, again at random. A ghost is past the first step once no part of it is over that step.
+- If there's still none, the lamp goes at random among the best of the ticks on which a ghost would be under it. A different step counts most, then being past the first step, and then having been still.
 - The countdown is to the next tick on which the lamp's ghost is under the lamp, and stays at zero while it's there. It leaves out the timer's last tick, even when the hourglass shows that one. The shadow shows just one such place.
 - A ghost's number shows whole or not at all, in the picture and on the status line.
 - A lamp that's above the screen has an arrow in the top row, which no ghost hides during a lap. One that's straight below the screen has none.
