@@ -260,7 +260,7 @@ fn Game.climb(edit self) {
     prove @trail[0] == stair.start and is_unbroken(@trail)
     @ghosts.push(Ghost.new(@trail))
     @trophies.push(Trophy { spot: @lamp.spot, taken_at })
-    @lamp = @lamp.next(@ghosts, taken_at, edit @rng)
+    @lamp = @lamp.next(@ghosts, edit @rng)
     (@phase, @climber, @trail, @taken_at) = (:ready, Climber.new(), [stair.start], none)
     @history = [@climber]
   } else if tick == lap_ticks {

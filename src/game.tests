@@ -262,7 +262,8 @@ test "a rewind to any tick of a lost lap gives back the whole game as it was jus
   var games = List<Game>()
   while game.phase is not :over {
     games.push(game)
-    game.steer(if game.climber.spot.x < 500 { :right } else { :left })
+    goal = if game.taken_at is none { game.lamp.spot.x } else { 500 }
+    game.steer(if game.climber.spot.x < goal { :right } else { :left })
     if game.tick() % 3 == 0 { game.steer(:jump) }
     game.advance()
   }

@@ -63,10 +63,10 @@ pub fn first(edit rng: Rng) -> Lamp {
   Lamp { spot: spot_above(x, first_height), perch: :step }
 }
 
-// The lamp that follows this one, which the newest ghost took on the tick `taken_at`.
-pub fn Lamp.next(self, ghosts: [Ghost], taken_at: Size, edit rng: Rng) -> Lamp {
-  proved require not ghosts.is_empty() and taken_at < ghosts[ghosts.size - 1].path.size
-  proved require @is_touched_from(ghosts[ghosts.size - 1].path[taken_at])
+// The lamp that follows this one, which the newest ghost took.
+pub fn Lamp.next(self, ghosts: [Ghost], edit rng: Rng) -> Lamp {
+  proved require not ghosts.is_empty()
+  proved require any body in ghosts[ghosts.size - 1].path { @is_touched_from(body) }
   proved require @height() >= first_height
   proved require ghosts[ghosts.size - 1].path[0] == stair.start
   proved require is_unbroken(ghosts[ghosts.size - 1].path)
@@ -80,55 +80,33 @@ pub fn Lamp.next(self, ghosts: [Ghost], taken_at: Size, edit rng: Rng) -> Lamp {
   }
 
   height = @height() + rise
-  if rng.choice(choices(ghosts, height)) is some(chosen) { return chosen }
-
-  newest = ghosts.size - 1
-  tick = last_tick_under(height, ghosts[newest].path, taken_at)
-  Lamp { spot: spot_above(ghosts[newest].path[tick].x, height), perch: :head(newest, tick) }
-}
-
-// The last tick, up to `taken_at`, on which this lap's head was within one jump below `height`.
-// There's always one. The head that took a lamp isn't too low for the next, the head on the first
-// step isn't too high, and no head gains a whole jump in a tick.
-fn last_tick_under(height: Int, path: [Spot], taken_at: Size) -> Size {
-  proved require taken_at < path.size and path[0] == stair.start and is_unbroken(path)
-  proved require body_height <= height <= head_height(path[taken_at]) + jump_height
-  claim result <= taken_at and 0 <= height - head_height(path[result]) <= jump_height
-  claim every later in result + 1..=taken_at { head_height(path[later]) > height }
-
-  var tick: Int = taken_at
-  while head_height(path[tick]) > height {
-    invariant 0 <= tick <= taken_at and height <= head_height(path[tick]) + jump_height
-
-    tick -= 1
-  }
-
-  tick
-}
-
-// How far a body's head is above the stairs.
-fn head_height(body: Spot) -> Int { body.head() - stair.floor_under(body.x) }
-
-fn spot_above(x: Int, height: Int) -> Spot { Spot { x, y: stair.floor_under(x) + height } }
-
-// One lamp for each tick on which a steady head is within a jump below this height. So the player
-// picks the likely places, by jumping on the spot. The first step is left out, since every ghost
-// dawdles there.
-fn choices(ghosts: [Ghost], height: Int) -> List<Lamp> {
-  claim every lamp in result { is_within_one_jump(lamp, ghosts) and lamp.height() == height }
-
-  var lamps = List<Lamp>()
+  var best = List<Lamp>(), best_merit = 0
   for index, ghost in ghosts {
     for tick, body in ghost.path {
       lamp = Lamp { spot: spot_above(body.x, height), perch: :head(index, tick) }
-      if lamp.is_in_reach_of(body) and body.x >= stair.step_width and is_steady(ghost, tick) {
-        lamps.push(lamp)
-      }
+      if not lamp.is_in_reach_of(body) { continue }
+      merit = @merit_of(ghost, tick)
+      if merit > best_merit { (best, best_merit) = ([], merit) }
+      if merit == best_merit { best.push(lamp) }
     }
   }
 
-  lamps
+  rng.choice(best) else panic("the ghost that took a lamp is under the next on some tick")
 }
+
+// How good a place this ghost's head is for the next lamp. Each wish outweighs all those after it.
+// Every ghost dawdles on the first step, and a steady head lets the player pick the likely places,
+// by jumping on the spot.
+fn Lamp.merit_of(self, ghost: Ghost, tick: Size) -> Int {
+  x = ghost.path[tick].x
+  var merit = 0
+  if stair.floor_under(x) != stair.floor_under(@spot.x) { merit += 4 }
+  if x >= stair.step_width { merit += 2 }
+  if is_steady(ghost, tick) { merit += 1 }
+  merit
+}
+
+fn spot_above(x: Int, height: Int) -> Spot { Spot { x, y: stair.floor_under(x) + height } }
 
 fn is_steady(ghost: Ghost, tick: Size) -> Bool {
   tick >= steady_ticks

@@ -37,7 +37,18 @@ fn lingering(ticks: Size, spots: [(Int, Int)]) -> Ghost {
   Ghost.new(spots.flat_map(((x, y)) => List.filled(ticks, Spot { x, y })))
 }
 
-test "the next lamp goes over any steady head that's under it, and over no other" {
+// Every lamp that comes after this one, in a few hundred draws.
+fn Lamp.followers(self, ghosts: [Ghost]) -> Set<Lamp> {
+  var seen = Set<Lamp>(), rng = random.new(1)
+  for _ in 0..300 { seen.add(@next(ghosts, edit rng)) }
+  seen
+}
+
+fn Lamp.next_places(self, ghosts: [Ghost]) -> Set<(Int, Int)> {
+  Set.of(@followers(ghosts).keys().map(lamp => (lamp.spot.x, lamp.spot.y)))
+}
+
+test "the next lamp goes over any steady head that's under it on another step, and over no other" {
   // The next lamp is 124 above the stairs, so feet have to be from 47 to 92 above them.
   ghosts = [
     lingering(9, [(384, 80 + 92), (456, 96 + 93)]),
@@ -46,36 +57,55 @@ test "the next lamp goes over any steady head that's under it, and over no other
     lingering(9, [(240, 48 + 70)]),
   ]
 
-  var seen = Set<(Int, Int)>(), rng = random.new(1)
-  for _ in 0..50 {
-    spot = lamp_at(240, 48 + 100).next(ghosts, 1, edit rng).spot
-    seen.add((spot.x, spot.y))
-  }
+  expect lamp_at(240, 48 + 100).next_places(ghosts) == Set.of([(160, 32 + 124), (384, 80 + 124)])
+}
 
-  expect seen == Set.of([(160, 32 + 124), (240, 48 + 124), (384, 80 + 124)])
+test "a lamp that's astride two steps is over the higher one" {
+  (last_x, last_floor, next_place) = each((264, 48, (268, 64 + 124)), (268, 64, (264, 48 + 124)))
+  ghosts = [lingering(9, [(264, 48 + 70), (268, 64 + 70)])]
+  expect lamp_at(last_x, last_floor + 100).next_places(ghosts) == Set.of([next_place])
 }
 
 test "a steady head counts only once it's past the first step" {
-  (x, lamp_x) = each((68, 240), (72, 72))
-  ghosts = [lingering(9, [(x, 16 + 70)]), lingering(2, [(240, 48 + 70)])]
-  var rng = random.new(1)
-  expect lamp_at(240, 48 + 100).next(ghosts, 1, edit rng).spot.x == lamp_x
+  (x, place) = each((68, (160, 32 + 124)), (72, (72, 16 + 124)))
+  ghosts = [lingering(9, [(x, 16 + 70)]), lingering(2, [(160, 32 + 70), (240, 48 + 70)])]
+  expect lamp_at(240, 48 + 100).next_places(ghosts) == Set.of([place])
 }
 
-test "if there's no such head, it goes over the place where the last lamp was taken" {
-  ghosts = [lingering(1, [(0, 0), (8, 70), (80, 16)])]
-  var rng = random.new(1)
-  expect lamp_at(0, 100).next(ghosts, 1, edit rng)
-    == Lamp { spot: Spot { x: 8, y: 124 }, perch: :head(0, 1) }
+test "with no steady head on another step, any tick of any passing ghost will do" {
+  ghosts = [
+    lingering(2, [(68, 16 + 70), (72, 16 + 70), (160, 32 + 46)]),
+    lingering(9, [(240, 48 + 70)]),
+    lingering(1, [(240, 48 + 70), (384, 80 + 92), (456, 96 + 93)]),
+  ]
+
+  expect lamp_at(240, 48 + 100).followers(ghosts) == Set.of([
+    Lamp { spot: Spot { x: 72, y: 16 + 124 }, perch: :head(0, 2) },
+    Lamp { spot: Spot { x: 72, y: 16 + 124 }, perch: :head(0, 3) },
+    Lamp { spot: Spot { x: 384, y: 80 + 124 }, perch: :head(2, 1) },
+  ])
 }
 
-test "with no steady head, it goes over the newest ghost's last place that's under it" {
+test "a head that isn't past the first step is better than the same step again" {
+  (x, floor) = each((8, 0), (68, 16))
+  ghosts = [lingering(1, [(x, floor + 70)]), lingering(9, [(240, 48 + 70)])]
+  expect lamp_at(240, 48 + 100).next_places(ghosts) == Set.of([(x, floor + 124)])
+}
+
+test "with no head under it on any other step, the lamp stays over its own, and still rises" {
+  (ticks, places) = each((8, Set.of([(236, 172), (240, 172)])), (9, Set.of([(236, 172)])))
+  ghosts = [lingering(ticks, [(236, 48 + 70)]), lingering(1, [(0, 0), (240, 48 + 70), (312, 64)])]
+  expect lamp_at(240, 48 + 100).next_places(ghosts) == places
+}
+
+test "a ghost that took its lamp from the side is under the next only earlier in its rise" {
   // The ghost is still rising when it meets a lamp of 11 pixels from the side.
   // Its head is then 122 above the stairs, and was 112 two ticks before, as high as the next lamp.
   climb = List.filled_by(17, tick => (4 * tick, 5 * tick))
   leap = [(64, 87), (68, 96), (72, 102), (76, 106), (80, 100), (84, 92)]
   ghosts = [lingering(1, [(0, 0)]), lingering(1, climb + leap)]
-  var rng = random.new(1)
-  expect lamp_at(96, 16 + 88).next(ghosts, 20, edit rng)
-    == Lamp { spot: Spot { x: 68, y: 16 + 112 }, perch: :head(1, 18) }
+
+  // Of those ticks, only these are over another step.
+  expect lamp_at(96, 16 + 88).next_places(ghosts)
+    == Set.of(List.filled_by(6, tick => (28 + 4 * tick, 112)))
 }

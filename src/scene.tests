@@ -220,13 +220,14 @@ test "a number of two digits shows whole or not at all, whatever passes or cuts 
       }
     }
 
-    // The climber waits, and then follows the ghosts, so that the narrow screens scroll.
-    game.steer(if tick < 160 { :stop } else { :right })
+    // The climber waits, and then follows the ghosts almost to the door, so that the narrow screens
+    // scroll.
+    game.steer(if tick < 160 or game.climber.spot.x >= 500 { :stop } else { :right })
     if 160 <= tick < 250 { game.steer(:jump) }
     game.advance()
   }
 
-  expect times_numbered > 100
+  expect times_numbered > 100 and game.ghosts.size == 10
 }
 
 test "a small screen shows a part of the same scene, with the climber and room for a jump" {

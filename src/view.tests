@@ -199,21 +199,29 @@ test "the hint doesn't promise a ghost that the timer will beat" {
   expect player.screen().lines()[1].trim() == "Ghost 1 won't be under the lamp again in time."
 }
 
-// Lap 1 stands on the second step for nine seconds, and lap 2 jumps on the spot on its head.
+// Hops for one tick toward the lamp, or toward the door once it's taken.
+fn Player.hop_by_way_of_lamp(edit self) {
+  game = @app.game
+  is_past_lamp = game.taken_at is none and game.climber.spot.x > game.lamp.spot.x
+  @press(if is_past_lamp { "a " } else { "d " }, 1)
+}
+
+// Lap 1 stands under its lamp for nine seconds, and lap 2 jumps on the spot on its head. Lap 2's
+// lamp is over another step, so lap 3's can come back here.
 fn Player.jump_on_a_ghost(edit self) {
-  @hop_to(40)
-  @press("d", 14)
-  expect @app.game.climber.spot == Spot { x: 96, y: 16 }
+  x = @app.game.lamp.spot.x
+  head = Spot { x, y: stair.floor_under(x) + 32 }
+  @hop_to(x)
   @press("s", 180)
   @hop_to(600)
   @press("", 15)
   @press("s", 20)
-  while @app.game.climber.spot != Spot { x: 96, y: 16 + 32 } and @app.game.phase is :climbing {
-    @press(if @app.game.climber.spot.x < 96 { "d " } else { "s" }, 1)
+  while @app.game.climber.spot != head and @app.game.phase is :climbing {
+    @press(if @app.game.climber.spot.x < x { "d " } else { "s" }, 1)
   }
 
   for _ in 0..5 { @press("s ", 20) }
-  @hop_to(600)
+  while @app.game.phase is :climbing { @hop_by_way_of_lamp() }
   expect @app.game.ghosts.size == 2
 }
 
@@ -432,15 +440,15 @@ test "looking keeps a move that was made since the last tick" {
 test "the hourglass shows where a ghost will be, with that tick's timer and countdown" {
   var player = Player.on_lap_two()
   waiting = player.screen()
-  player.press("z" + up_key.repeat(3) + right_key.repeat(13), 1)
-  expect player.line(0).contains("16.4s") and player.pixels_along() == 0
+  player.press("z" + up_key.repeat(2) + right_key.repeat(13), 1)
+  expect player.line(0).contains("17.4s") and player.pixels_along() == 0
   player.press(enter_key, 1)
-  expect player.line(1) == "3.65s ahead  Ghost 1 will be under the lamp in  0.0s."
-  expect player.app.game.ghosts[0].at(73).x == player.app.game.lamp.spot.x
+  expect player.line(1) == "2.65s ahead  Ghost 1 will be under the lamp in  0.0s."
+  expect player.app.game.ghosts[0].at(53).x == player.app.game.lamp.spot.x
   expect player.screen().lines()[2..23] != waiting.lines()[2..23]
 
   // The ghost has gone round, so the scene is the one that the lap begins with.
-  player.press(up_key.repeat(3) + right_key.repeat(8) + enter_key, 1)
+  player.press(up_key.repeat(4) + right_key.repeat(8) + enter_key, 1)
   expect player.line(1).starts_with("7.05s ahead")
   expect player.screen().lines()[2..23] == waiting.lines()[2..23]
 
@@ -454,7 +462,7 @@ test "each past tick has the timer, the hint and the scene that it had then" {
   var player = Player.on_lap_two(), screens = List<Text>()
   while player.app.game.climber.spot.x < 500 {
     screens.push(player.screen())
-    player.press("d ", 1)
+    player.hop_by_way_of_lamp()
   }
 
   expect screens[0].contains("Ghost 1 will") and player.screen().contains("The door is open!")
@@ -579,7 +587,7 @@ test "what's rewound is in no ghost and hangs no lamp, and a lap with no rewind 
   player.hop_until(140)
   expect player.app.game.ghosts == plain.app.game.ghosts
   expect player.app.game.ghosts[0].path.size == 141
-  expect player.app.game.lamp == plain.app.game.lamp and player.app.game.lamp.spot.x == 292
+  expect player.app.game.lamp == plain.app.game.lamp and player.app.game.lamp.spot.x == 212
   expect player.line(0).starts_with("Lap 2  20.0s  Rewinds 2")
 
   for lap in 3..=4 {
