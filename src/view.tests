@@ -843,3 +843,122 @@ test "the model agrees over several laps, with rewinds among ghosts and out of a
   for step in [Step.wait(15), :hop(5), :lose, :rewind(31), :lose] { twins.take_step(step) }
   expect twins.diary.game.phase is :over and twins.diary.rewinds == 0
 }
+
+// The seeds whose first lamp is 39 pixels along, over the fifth step.
+const fifth_step_seeds: List<Int> = [1, 3, 7, 14, 15, 17, 18, 20]
+
+// Which step the lamp is over, counting from 1.
+fn Player.lamp_step(self) -> Int { (@app.game.lamp.spot.x + 23) / 72 + 1 }
+
+// Goes on with the hopping lap, whose hops take 20 ticks and 10 pixels, until this tick.
+fn Player.hop_on_until(edit self, end: Size) {
+  @press(right_key, 0)
+  while @app.game.tick() < end and @app.game.phase is :climbing {
+    ticks = min(end - @app.game.tick(), 20)
+    @press(" ", ticks)
+  }
+}
+
+// Plays the rest of the hopping lap, with a pause of some seconds at each of these pixels.
+fn Player.hop_with_pauses(edit self, pauses: [(Int, Size)]) {
+  for (pixels, seconds) in pauses {
+    @hop_on_until(@app.game.tick() + 2 * pixels - @app.game.climber.spot.x / 4)
+    expect @app.game.climber.spot.x == 8 * pixels
+    @press(down_key, 20 * seconds)
+  }
+
+  @hop_on_until(400)
+  expect @app.game.phase is :ready
+}
+
+test "after the hopping lap the lamp has moved on, with its ghost, its shadow and its countdown" {
+  var player = Player.on_lap_two()
+  lamp = copy player.app.game.lamp
+  expect player.lamp_step() is not 1 | 5 and lamp.spot.y == 16 * (player.lamp_step() - 1) + 8 * 8
+  expect lamp == Player.on_lap_two().app.game.lamp
+
+  // The shadow's head is in the lamp's middle column, and so is the chain.
+  column = 4 + lamp.spot.x / 8 + 1
+  rows = player.screen().lines().map(line => line.char_list())
+  expect rows[2][column] == '┊' and rows[16][column] == '█'
+
+  player.press(down_key, 0)
+  for _ in 0..140 {
+    if not player.line(1).ends_with(" 0.0s.") { player.press("", 1) }
+  }
+
+  ghost = player.app.game.ghosts[0].at(player.app.game.tick())
+  expect player.line(1) == "Ghost 1 will be under the lamp in  0.0s."
+  expect ghost.x == lamp.spot.x and 0 <= lamp.spot.y - ghost.y - 32 <= 45
+}
+
+test "the hopping lap sends the lamp from the fifth step to others, which the seed chooses" {
+  var steps = Set<Int>()
+  for seed in fifth_step_seeds {
+    var player = Player.new((20, 4), seed)
+    expect player.app.game.lamp.spot == Spot { x: 39 * 8, y: 64 + 5 * 8 }
+    player.hop_until(140)
+    expect player.app.game.ghosts.size == 1
+    steps.add(player.lamp_step())
+  }
+
+  expect not steps.has(5) and steps.size > 1
+}
+
+test "a short pause on another step gets the lamp, and a long one on the same step doesn't" {
+  var player = Player.new((20, 4), seed: fifth_step_seeds[each(0..8)])
+  player.hop_with_pauses([(20, 1), (40, 5)])
+  expect player.app.game.lamp.spot.x == 20 * 8
+}
+
+test "with a pause only on the lamp's own step, the next goes over a place that the ghost passes" {
+  var player = Player.new((20, 4), seed: 7)
+  player.hop_with_pauses([(40, 5)])
+  game = player.app.game
+  expect player.lamp_step() != 5 and game.ghosts[0].path.any(spot => spot.x == game.lamp.spot.x)
+}
+
+test "a pause at 33 pixels is on the fourth step, and one at 33½ is on the fifth" {
+  (stop, x, floor, door) = each((66, 264, 48, 180), (67, 268, 64, 171))
+  var player = Player.new((20, 4), seed: 7)
+  player.hop_until(stop)
+  player.press(down_key, 100 - stop)
+  expect player.app.game.climber.spot == Spot { x, y: floor }
+  player.hop_with_pauses([])
+  expect player.app.game.ghosts[0].path.size - 1 == door
+  expect if stop == 66 { player.app.game.lamp.spot.x == 264 } else { player.lamp_step() != 5 }
+}
+
+test "a lamp may go back to the step of the one before last" {
+  var player = Player.new((20, 4), seed: 7)
+  player.hop_with_pauses([(20, 1)])
+  expect player.app.game.lamp.spot.x == 20 * 8
+  player.press("", 15)
+  player.press(down_key, 60)
+  for end in [100, 160] {
+    player.hop_on_until(end)
+    player.press(down_key + " ", 20)
+  }
+
+  player.hop_with_pauses([])
+  expect player.app.game.ghosts[1].path.size - 1 == 240
+  expect player.app.game.lamp.spot == Spot { x: 40 * 8, y: 64 + 11 * 8 }
+}
+
+test "a pause that's rewound doesn't get the lamp" {
+  var player = Player.new((20, 4), seed: 7)
+  player.hop_until(40)
+  player.press(down_key, 100)
+  player.rewind_to(40)
+  player.hop_with_pauses([(40, 5), (60, 1)])
+  expect player.app.game.lamp.spot.x == 60 * 8
+}
+
+test "a new game's first lamp may be over the step where the last game ended" {
+  var player = Player.new((20, 4), seed: 14)
+  expect player.app.game.lamp.spot.x == 39 * 8
+  player.press(down_key, 400)
+  expect player.app.game.phase is :over
+  player.press("r", 0)
+  expect player.app.game.phase is :ready and player.app.game.lamp.spot.x == 39 * 8
+}
