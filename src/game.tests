@@ -1,13 +1,18 @@
 import ./bot
 
+// Makes one tick's moves, toward the lamp, or toward the door once it's taken.
+fn Game.hop_by_way_of_lamp(edit self) {
+  is_past_lamp = @taken_at is none and @climber.spot.x > @lamp.spot.x
+  @steer(if is_past_lamp { :left } else { :right })
+  @steer(:jump)
+}
+
 // Waits, and then hops up the stair, by way of a low lamp, until the lap ends one way or the other.
 fn Game.hop_to_top(edit self, waiting_ticks: Size = 0) {
   @steer(:stop)
   for _ in 0..waiting_ticks { @advance() }
   while @phase is :climbing {
-    is_past_lamp = @taken_at is none and @climber.spot.x > @lamp.spot.x
-    @steer(if is_past_lamp { :left } else { :right })
-    @steer(:jump)
+    @hop_by_way_of_lamp()
     @advance()
   }
 }
@@ -171,7 +176,7 @@ type Spectator { laps: List<List<Spot>> = [], lap: List<Spot> = [Spot { x: 0, y:
 // Plays one tick, and checks that each ghost is where the climber was seen on that tick.
 fn Spectator.watch_tick(edit self, edit game: Game) {
   if game.phase is not :climbing { return }
-  lamp_before = game.lamp.spot
+  lamp_before = copy game.lamp
   game.advance()
   if game.phase is :ready {
     // The climber is gone from the door before anyone sees it there.
@@ -179,7 +184,8 @@ fn Spectator.watch_tick(edit self, edit game: Game) {
     expect door.x == 552 and door.y < 160 and door.x - @lap[@lap.size - 1].x <= 4
     @laps.push(@lap + [door])
     @lap = [Spot { x: 0, y: 0 }]
-    @check_new_lamp(lamp_before, game.lamp.spot)
+    @check_new_lamp(lamp_before.spot, game.lamp.spot)
+    @check_choice(lamp_before, game)
   } else {
     @lap.push(game.climber.spot)
   }
@@ -194,16 +200,91 @@ fn Spectator.check_new_lamp(self, last: Spot, new: Spot) {
   expect @laps.any(lap => lap.any(body => body.x == new.x and 0 <= new.y - body.y - 32 <= 45))
 }
 
+// A slow model of where the lamp after `last` may go, as the ghost and the tick that it's hung for.
+fn Spectator.allowed_perches(self, last: Spot) -> List<(Int, Int)> {
+  last_step = (last.x + 23) / 72
+  height = last.y - 16 * last_step + 24
+  var under = List<(Int, Int)>()
+  for ghost, lap in @laps {
+    for tick, body in lap {
+      if 0 <= 16 * ((body.x + 23) / 72) + height - body.y - 32 <= 45 { under.push((ghost, tick)) }
+    }
+  }
+
+  elsewhere = under.filter(((ghost, tick)) => (@laps[ghost][tick].x + 23) / 72 != last_step)
+  on_best_steps = if elsewhere.is_empty() { under } else { elsewhere }
+  past_first = on_best_steps.filter(((ghost, tick)) => @laps[ghost][tick].x >= 72)
+  passing = if past_first.is_empty() { on_best_steps } else { past_first }
+  still = passing.filter(((ghost, tick)) => {
+    tick >= 8 and Set.of(@laps[ghost][tick - 8..tick + 1].map(body => body.x)).size == 1
+  })
+
+  if still.is_empty() { passing } else { still }
+}
+
+// The lamp is at one of the model's places, and each draw is a fair one among just those.
+fn Spectator.check_choice(self, last: Lamp, game: Game) {
+  allowed = @allowed_perches(last.spot)
+  expect game.lamp.perch is :head(ghost, tick) and allowed.has((ghost, tick))
+
+  var rng = random.new(1), model_rng = random.new(1)
+  for _ in 0..20 {
+    :head(ghost, tick) = last.next(game.ghosts, edit rng).perch else panic("it's over a step")
+    expect model_rng.choice(allowed) == (ghost, tick)
+  }
+}
+
+fn Spectator.watch_bot(edit self, edit game: Game) {
+  for moves in bot.plan_lap(game) else panic("the bot can't win lap {@laps.size + 1}") {
+    for move in moves { game.steer(move) }
+    for _ in 0..bot.ticks_per_turn { @watch_tick(edit game) }
+  }
+}
+
 test "ten laps can be won, and the ghosts and lamps follow the rules throughout" {
   var game = Game.new(each(1, 2, 3)), spectator = Spectator {}
   for lap in 1..=10 {
-    for moves in bot.plan_lap(game) else panic("the bot can't win lap {lap}") {
-      for move in moves { game.steer(move) }
-      for _ in 0..bot.ticks_per_turn { spectator.watch_tick(edit game) }
-    }
-
+    spectator.watch_bot(edit game)
     expect game.ghosts.size == lap
   }
+}
+
+test "each lamp goes where the model allows, wherever the laps pause and jump on the spot" (
+  seed: u8,
+  laps: [List<(u8, u8, Bool)>; 3],
+) {
+  var game = Game.new(seed), spectator = Spectator {}
+  for pauses in laps {
+    game.steer(:stop)
+    for (hopping, waiting, jumps) in pauses.first_items(3) {
+      for _ in 0..hopping % 48 {
+        game.hop_by_way_of_lamp()
+        spectator.watch_tick(edit game)
+      }
+
+      game.steer(:stop)
+      if jumps { game.steer(:jump) }
+      for _ in 0..waiting % 32 { spectator.watch_tick(edit game) }
+    }
+
+    while game.phase is :climbing {
+      game.hop_by_way_of_lamp()
+      spectator.watch_tick(edit game)
+    }
+  }
+
+  expect not game.ghosts.is_empty()
+}
+
+test "a real game can leave a lamp no other step, and it still rises and can be won" {
+  // In its first three laps, the bot is high enough for the fourth lamp only over the top step.
+  var game = Game.new(14), spectator = Spectator {}, steps = List<Int>()
+  for _ in 0..4 {
+    steps.push((game.lamp.spot.x + 23) / 72 + 1)
+    spectator.watch_bot(edit game)
+  }
+
+  expect steps == [5, 6, 8, 8] and game.ghosts.size == 4
 }
 
 test "no keys can disturb a ghost" (keys: List<(Move, u8)>) {
