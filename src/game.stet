@@ -2,7 +2,7 @@
 import random { Rng }
 import ./climber { Climber, Move, is_unbroken, overlap }
 import ./ghost { Ghost }
-import ./lamp { Lamp, first_height, is_within_one_jump }
+import ./lamp { Lamp, first_height, has_moved_on, is_within_one_jump }
 import ./stair { Spot, body_height, body_width }
 
 pub const ticks_per_second = 20
@@ -58,6 +58,9 @@ pub type Game {
   // Every ghost runs from the first step to the door, and took a lamp that the procession can show.
   claim @trophies.size == @ghosts.size
   claim every lap, ghost in @ghosts { is_whole_lap(ghost.path, @trophies[lap]) }
+
+  // The lamp has left the last one's step, if any ghost lets it.
+  claim if @trophies.last() is some(trophy) { has_moved_on(@lamp, trophy.spot, @ghosts) }
 
   // A lamp counts as taken exactly when the climber has touched it.
   claim if @taken_at is none {

@@ -53,6 +53,32 @@ pub spec fn is_within_one_jump(lamp: Lamp, ghosts: [Ghost]) -> Bool {
   }
 }
 
+// The step that the height of a lamp at `x` is measured from, counting from 0.
+spec fn step_of(x: Int) -> Int { (x + 23).floor_div(72) }
+
+// Whether this body's head would be within one jump below a lamp that's `height` above its step.
+spec fn is_under(body: Spot, height: Int) -> Bool {
+  0 <= 16 * step_of(body.x) + height - (body.y + 32) <= 45
+}
+
+spec fn was_still(path: [Spot], tick: Int) -> Bool {
+  8 <= tick < path.size and every earlier in tick - 8..tick { path[earlier].x == path[tick].x }
+}
+
+spec fn has_still_head(lamp: Lamp, ghosts: [Ghost]) -> Bool {
+  lamp.perch is :head(ghost, tick) and ghost < ghosts.size and was_still(ghosts[ghost].path, tick)
+}
+
+// The lamp is over a different step from the one at `last`, unless no head on any other is ever
+// under a lamp of its height.
+pub spec fn has_moved_on(lamp: Lamp, last: Spot, ghosts: [Ghost]) -> Bool {
+  step_of(lamp.spot.x) != step_of(last.x) or every ghost in ghosts {
+    every body in ghost.path {
+      step_of(body.x) == step_of(last.x) or not is_under(body, lamp.height())
+    }
+  }
+}
+
 // The first lamp is over the middle of a step that's well away from both doors.
 pub fn first(edit rng: Rng) -> Lamp {
   claim is_within_one_jump(result, []) and result.perch is :step
@@ -79,36 +105,115 @@ pub fn Lamp.next(self, ghosts: [Ghost], edit rng: Rng) -> Lamp {
     result.meets_body_at(body.x, body.y + body_height + lift)
   }
 
-  height = @height() + rise
-  var best = List<Lamp>(), best_merit = 0
-  for index, ghost in ghosts {
-    for tick, body in ghost.path {
-      lamp = Lamp { spot: spot_above(body.x, height), perch: :head(index, tick) }
-      if not lamp.is_in_reach_of(body) { continue }
-      merit = @merit_of(ghost, tick)
-      if merit > best_merit { (best, best_merit) = ([], merit) }
-      if merit == best_merit { best.push(lamp) }
+  // It moves on if any head lets it. It's also past the first step if a head lets it do both, and
+  // over a steady head if one lets it do all three.
+  claim has_moved_on(result, @spot, ghosts)
+  claim every ghost in ghosts {
+    every tick, body in ghost.path {
+      if is_under(body, result.height()) and step_of(body.x) != step_of(@spot.x) and body.x >= 72 {
+        result.spot.x >= 72 and (has_still_head(result, ghosts) or not was_still(ghost.path, tick))
+      }
     }
   }
 
-  rng.choice(best) else panic("the ghost that took a lamp is under the next on some tick")
+  height = @height() + rise
+  places = choices(ghosts, height)
+
+  // There's always a place.
+  spec newest = ghosts[ghosts.size - 1].path
+  proof some_head_is_under(height, newest, newest.find_where(body => @is_touched_from(body)) else 0)
+  prove not places.is_empty()
+
+  best = @best_of(places, ghosts)
+  prove not best.is_empty()
+  chosen = rng.choice(best) else panic("the ghost that took a lamp is under the next on some tick")
+  prove best.has(chosen) and places.has(chosen)
+  prove is_within_one_jump(chosen, ghosts) and chosen.height() == height
+  chosen
 }
 
-// How good a place this ghost's head is for the next lamp. Each wish outweighs all those after it.
-// Every ghost dawdles on the first step, and a steady head lets the player pick the likely places,
-// by jumping on the spot.
-fn Lamp.merit_of(self, ghost: Ghost, tick: Size) -> Int {
-  x = ghost.path[tick].x
-  var merit = 0
-  if stair.floor_under(x) != stair.floor_under(@spot.x) { merit += 4 }
-  if x >= stair.step_width { merit += 2 }
-  if is_steady(ghost, tick) { merit += 1 }
-  merit
+// The best of these places for the lamp after this one. Another step counts most. Next is being
+// past the first step, since every ghost dawdles there. Last is a steady head, which lets the
+// player pick the likely places by jumping on the spot.
+fn Lamp.best_of(self, places: [Lamp], ghosts: [Ghost]) -> List<Lamp> {
+  proved require every lamp in places { is_within_one_jump(lamp, ghosts) }
+  claim result.is_empty() == places.is_empty()
+  claim every lamp in result { places.has(lamp) }
+  claim every lamp in result {
+    every other in places {
+      if step_of(other.spot.x) != step_of(@spot.x) { step_of(lamp.spot.x) != step_of(@spot.x) }
+    }
+  }
+
+  claim every lamp in result {
+    every other in places {
+      if step_of(other.spot.x) != step_of(@spot.x) and other.spot.x >= 72 {
+        lamp.spot.x >= 72 and (has_still_head(lamp, ghosts) or not has_still_head(other, ghosts))
+      }
+    }
+  }
+
+  elsewhere = prefer(places, lamp => stair.floor_under(lamp.spot.x) != stair.floor_under(@spot.x))
+  past_first = prefer(elsewhere, lamp => lamp.spot.x >= stair.step_width)
+  prefer(past_first, lamp => lamp.perch is :head(index, tick) and is_steady(ghosts[index], tick))
+}
+
+// Just the lamps that are wanted, or all of them if none is.
+fn prefer(lamps: [Lamp], is_wanted: fn(Lamp) -> Bool) -> List<Lamp> {
+  wanted = lamps.filter(is_wanted)
+  if wanted.is_empty() { copy lamps } else { wanted }
+}
+
+// One lamp for each tick on which a head is within a jump below this height.
+fn choices(ghosts: [Ghost], height: Int) -> List<Lamp> {
+  claim every lamp in result {
+    lamp.perch is :head(_, _) and is_within_one_jump(lamp, ghosts) and lamp.height() == height
+  }
+
+  claim every index, ghost in ghosts { has_each_place(result, index, ghost.path, height) }
+
+  var lamps = List<Lamp>()
+  for index, ghost in ghosts {
+    invariant every done in 0..index { has_each_place(lamps, done, ghosts[done].path, height) }
+
+    for tick, body in ghost.path {
+      invariant every done in 0..index { has_each_place(lamps, done, ghosts[done].path, height) }
+      invariant has_each_place(lamps, index, ghost.path[..tick], height)
+
+      lamp = Lamp { spot: spot_above(body.x, height), perch: :head(index, tick) }
+      if lamp.is_in_reach_of(body) { lamps.push(lamp) }
+    }
+  }
+
+  lamps
+}
+
+// Whether there's a lamp for each tick on which the ghost with this index and path is under one.
+spec fn has_each_place(lamps: [Lamp], index: Int, path: [Spot], height: Int) -> Bool {
+  every tick, body in path {
+    if is_under(body, height) {
+      any lamp in lamps {
+        lamp.perch is :head(ghost, at) and ghost == index and at == tick
+      }
+    }
+  }
+}
+
+// The head that took a lamp isn't too low for the next, the head on the first step isn't too high,
+// and no head gains a whole jump in a tick.
+proof fn some_head_is_under(height: Int, path: [Spot], tick: Int) {
+  require 0 <= tick < path.size and path[0] == stair.start and is_unbroken(path)
+  require 32 <= height <= path[tick].y + 32 + 45 - 16 * step_of(path[tick].x)
+  claim any body in path { is_under(body, height) }
+
+  if not is_under(path[tick], height) { some_head_is_under(height, path, tick - 1) }
 }
 
 fn spot_above(x: Int, height: Int) -> Spot { Spot { x, y: stair.floor_under(x) + height } }
 
 fn is_steady(ghost: Ghost, tick: Size) -> Bool {
+  claim result == was_still(ghost.path, tick)
+
   tick >= steady_ticks
     and ghost.path[tick - steady_ticks..tick].all(body => body.x == ghost.path[tick].x)
 }
