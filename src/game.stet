@@ -182,6 +182,10 @@ pub fn Game.advance(edit self) {
     }
   }
 
+  // A finished lap's trophy is the lamp that it took, so that's the one that the next moves on
+  // from.
+  claim if @ghosts.size > (old @ghosts).size { @trophies.last()?.spot == old @lamp.spot }
+
   // A rewind can come back to any tick but the timer's last, and finds it as it was left.
   claim if old @phase is :climbing and @phase is not :over { @is_just_after_tick() }
   claim if @ghosts.size == (old @ghosts).size { @continues(old self) }
