@@ -17,7 +17,9 @@ A game for the terminal. The top of this staircase puts you back on its first st
 
 The clock waits for your first move on each lap, so look before you go. A shadow and a countdown show where and when a ghost will be under the lamp. If the lamp is above the screen or off to one side, an arrow points to it.
 
-Ghosts block and shove you from the side. A head lifts you when it jumps, but walks out from under you when it runs. So make ghosts that are easy to use: stand still for a moment, then jump on the spot, and a later you can ride that jump and jump again from its top. Lamps go over such places when they're at the right height. If you miss a ghost, it comes round again, and the countdown says if that will be too late.
+Ghosts block and shove you from the side. A head lifts you when it jumps, but walks out from under you when it runs. So make ghosts that are easy to use: stand still for a moment, then jump on the spot, and a later you can ride that jump and jump again from its top. If you miss a ghost, it comes round again, and the countdown says if that will be too late.
+
+The lamp moves on. Each new one hangs over a different step from the one that you've just taken, so it's worth leaving a jump on another step. It goes over a ghost that has been still there, at the right height, or else over one that's only passing, which is harder to catch. It stays over the same step only if no ghost is ever at the right height over any other, and it may come back to an earlier lamp's step.
 
 ## The hourglass
 `z` stops the clock and opens the hourglass, which shows one tick of this lap. There are 20 ticks to a second. Looking is free.
@@ -46,12 +48,14 @@ The numbers are those of the rules in NOTES.md. A proof covers the calls that re
 6. **The timer.** The game is over exactly when a lap has used up its 400 ticks, and `r` can't start another before then. The procession then goes through every tick of every lap, in order, with the lost lap among them.
 7. **Looking and rewinding.** Opening the hourglass, looking and closing it change nothing in the game, and no time passes while it's open. Whatever moves, ticks, looks and shorter rewinds come after a tick, a rewind to that tick gives back the whole game exactly as it was just after it, down to the random numbers that later lamps are hung by. That's for one rewind. That whole games then match ones with just the kept moves is only tested.
 8. **Rewinds.** A game begins with three, and you always have from none to three. A rewind happens only on a past tick when you have one, and costs exactly one. No move, look or tick costs any, and finishing a lap earns one, up to three, exactly when you spent none in it.
+9. **The lamp moves on.** Each later lamp is over a different step from the last, unless no ghost would ever be under it on any other. If a ghost would be under it on another step and past the first, the lamp is past the first too. If such a ghost hasn't moved sideways for eight ticks, the lamp is over one that hasn't. Which of those places it gets is only tested.
 
 ## What's only tested
 - **The picture.** Tests read back the pixels of every ghost, lamp and climber on each tick of whole laps and processions, with up to twelve ghosts, and compare them with the recordings. Others check the steps, the door, the hint's shadow and number, scrolling, and on screens of many sizes the title and the arrows to a lamp that's out of view. The countdown is compared with what its ghost really does, on every tick of a lap.
 - **The hourglass.** Each past tick is compared with the screen that it had then, and each future one with the recordings. Games of generated keys, looks and rewinds are compared with a model that replays just the kept moves on a new game. Other tests check which tick each key shows, whom the screen follows, and that the clock waits afterward.
+- **Where the lamp goes.** In generated games and the bot's, each new lamp is compared with a slow model of the places that it's drawn from. Other tests check that a seed and the kept moves decide the lamps, and that a first lamp doesn't depend on the game before it (rule 10).
 - **Keys and time.** Which key does what, that 400 ticks take 20 seconds, the rest after a lap, the status lines, `--seed`, and giving the terminal back.
-- **How it feels.** How fast you fall, early and late jumps, stopping on a head, which way you're shoved, and which of the allowed places gets the lamp.
+- **How it feels.** How fast you fall, early and late jumps, stopping on a head, and which way you're shoved.
 - **That it can be won.** A bot that presses keys five times a second wins ten laps on each of three seeds.
 
 Indexes and arithmetic that aren't proved safe are checked as the game runs.
