@@ -38,24 +38,24 @@ A rewind makes that tick the present, with your run and your jump as they were. 
 Each game begins with three rewinds, which the top line counts. Finishing a lap without spending one earns one, up to three.
 
 ## What's proved
-The numbers are those of the rules in NOTES.md. A proof covers the calls that return, so it doesn't rule out a crash.
+The numbers are those of the rules in NOTES.md. These proofs don't rule out a crash. Which key does what, the real clock and the picture on the screen are only tested.
 
-1. **Ghosts.** Every tick of a lap is recorded, a finished lap becomes a ghost with exactly that recording, and no key or tick changes a ghost. The code that draws a lap, the hourglass or the procession puts a body at every ghost's recorded position for that tick, however many there are. That proof stops at the position, before it's turned into pixels.
-2. **Reach.** Each lamp is straight above a step, or a place that a ghost's head reaches within a lap's time, by no more than one jump's height. There's always such a place, and a climber on that head touches the lamp at once or from a jump's height above it. Any step or head that you land on gives you footing, and a standing jump from there rises by exactly that height if there are no ghosts, and by at least that height whatever they do. How high a jumping ghost lifts its rider is only tested. Nothing promises that you can get onto a head in time.
-3. **Height.** The first lamp is five pixels above the stairs, and each later one is three more.
-4. **Solid things.** You're never inside a step. On every tick, and for every ghost, even one that's going round, you don't fall through a head that was under your feet or move deeper into a ghost that was beside you, which means level with you and overlapping half of you or less. Only the stair or a ghost that's really there stops or shoves you, where "there" allows for the pixel and a half that a ghost can fall in a tick. Given the ghosts' moves for a tick, a ghost beside you comes deeper only if you have nowhere to go, you're not pushed if you have room to stay, a deeper overlap never holds you back, and you don't stand on air. All this goes by where the ghost was at the start of the tick, and leaves out one that you meet from below.
+1. **Ghosts.** Every tick of a lap is recorded, a finished lap becomes a ghost with exactly that recording, and no key or tick changes a ghost. A lap, the hourglass and the procession each place every ghost where it was on that tick, however many there are.
+2. **Reach.** Each lamp is straight above a step, or a place that a ghost's head reaches within a lap's time, by no more than one jump. There's always such a place, and from that head you touch the lamp at once or a jump higher. You can jump from any step or head that you land on, and a standing jump really rises that far, whatever the ghosts do. Nothing promises that you can get onto that head, or from there to the door, in time. So a lap can be impossible, as it sometimes is after laps that had no time to spare.
+3. **Height.** The first lamp is five pixels above its step, and each later one is three more.
+4. **Solid things.** You're never inside a step, and you never fall through a head that was under your feet. You never move deeper into a ghost that's beside you, which means level with you and overlapping half of you or less, as the tick begins. One that you meet from below isn't solid. Nothing blocks or shoves you but the stair, or a ghost that's there or within a pixel and a half above or below. A ghost walks into you only if you have nowhere to go, you're not shoved if you have room to stay, a deeper overlap never holds you back, and you don't stand on air. The proof of those last four assumes that the game hands over the ghosts' true moves.
 5. **Laps.** A lap is finished when you're in the doorway and have touched its lamp, and only then. You're then back on the first step.
-6. **The timer.** The game is over exactly when a lap has used up its 400 ticks, and `r` can't start another before then. The procession then goes through every tick of every lap, in order, with the lost lap among them.
-7. **Looking and rewinding.** Opening the hourglass, looking and closing it change nothing in the game, and no time passes while it's open. Whatever moves, ticks, looks and shorter rewinds come after a tick, a rewind to that tick gives back the whole game exactly as it was just after it, down to the random numbers that later lamps are hung by. That's for one rewind. That whole games then match ones with just the kept moves is only tested.
+6. **The timer.** The game is over exactly when an unfinished lap has used up its 400 ticks, and `r` can't start another before then. The procession has every lap, the lost one too, and each step of it is their next tick. That it keeps moving is only tested.
+7. **Looking and rewinding.** Opening the hourglass, looking and closing it change nothing in the game, and no time passes while it's open. A rewind gives back the whole game exactly as it was just after that tick, whatever you did in between, down to the random numbers that choose later lamps. That's for one rewind. That a whole game matches one with just the moves that you kept is only tested.
 8. **Rewinds.** A game begins with three, and you always have from none to three. A rewind happens only on a past tick when you have one, and costs exactly one. No move, look or tick costs any, and finishing a lap earns one, up to three, exactly when you spent none in it.
-9. **The lamp moves on.** Each later lamp is over a different step from the last, unless no ghost would ever be under it on any other. If a ghost would be under it on another step and past the first, the lamp is past the first too. If such a ghost hasn't moved sideways for eight ticks, the lamp is over one that hasn't. Which of those places it gets is only tested.
+9. **The lamp moves on.** Each later lamp is over a different step from the last, unless no ghost's head ever comes within a jump below the new height on any other step. Among the places on other steps, it takes one that's wholly past the first step if it can. Among those, it takes one where the ghost hasn't moved sideways for eight ticks if it can. That the choice is then random is only tested.
 
 ## What's only tested
 - **The picture.** Tests read back the pixels of every ghost, lamp and climber on each tick of whole laps and processions, with up to twelve ghosts, and compare them with the recordings. Others check the steps, the door, the hint's shadow and number, scrolling, and on screens of many sizes the title and the arrows to a lamp that's out of view. The countdown is compared with what its ghost really does, on every tick of a lap.
 - **The hourglass.** Each past tick is compared with the screen that it had then, and each future one with the recordings. Games of generated keys, looks and rewinds are compared with a model that replays just the kept moves on a new game. Other tests check which tick each key shows, whom the screen follows, and that the clock waits afterward.
 - **Where the lamp goes.** In generated games and the bot's, each new lamp is compared with a slow model of the places that it's drawn from. Other tests check that a seed and the kept moves decide the lamps, and that a first lamp doesn't depend on the game before it (rule 10).
 - **Keys and time.** Which key does what, that 400 ticks take 20 seconds, the rest after a lap, the status lines, `--seed`, and giving the terminal back.
-- **How it feels.** How fast you fall, early and late jumps, stopping on a head, and which way you're shoved.
+- **How it feels.** How fast you fall, early and late jumps, how high a jumping ghost lifts you, that landing ends a run only on a head, and which way you're shoved.
 - **That it can be won.** A bot that presses keys five times a second wins ten laps on each of three seeds.
 
 Indexes and arithmetic that aren't proved safe are checked as the game runs.
