@@ -1,8 +1,5 @@
 # Notes
 
-## Open question
-Where should a lamp go when no ghost is both past the first step and under it over a different step? That happens if you've only ever been high enough in one place. The ticket doesn't say, and rules 2 and 3 leave no other height or perch. For now it goes over a ghost that isn't past the first step, if that's a different step. Only if there's none does it stay over the last lamp's step.
-
 ## Rules that must always hold
 1. A ghost is exactly where I was on that tick of its lap, whatever happens around it, and every lap that I finish leaves one.
 2. Each lamp is straight above a step, or a place that a ghost's head really reaches in time, by no more than one jump.
