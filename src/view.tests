@@ -199,6 +199,51 @@ test "the hint doesn't promise a ghost that the timer will beat" {
   expect player.screen().lines()[1].trim() == "Ghost 1 won't be under the lamp again in time."
 }
 
+const too_late = "Ghost 1 won't be under the lamp again in time."
+
+// Looks ahead to each of these ticks before the lap's first move, and then stands still through
+// them.
+fn Player.expect_hints(edit self, hints: [(Size, Str)]) {
+  for (tick, hint) in hints {
+    @press("z" + up_key.repeat(tick / 20) + right_key.repeat(tick % 20), 0)
+    expect @line(1).ends_with("s ahead  {hint}")
+    @press("z", 0)
+  }
+
+  for (tick, hint) in hints {
+    @press(down_key, tick - @app.game.tick())
+    expect @line(1) == hint
+  }
+}
+
+test "the countdown leaves out a ghost that comes round too late for a run to the door" {
+  var player = Player.on_lap_two()
+  expect player.app.game.lamp.spot.x == 212
+  expect [53, 194, 335].all(tick => player.app.game.ghosts[0].at(tick).x == 212)
+  player.expect_hints([
+    (54, "Ghost 1 will be under the lamp in  7.0s."),
+    (194, "Ghost 1 will be under the lamp in  0.0s."),
+    (195, too_late),
+    (200, too_late),
+    (335, too_late),
+    (399, too_late),
+  ])
+}
+
+test "a ghost that stands under the lamp counts only while a run would still reach the door" {
+  var player = Player.new(seed: 7)
+  player.hop_with_pauses([(20, 5)])
+  player.press("", 15)
+  expect player.app.game.lamp.spot.x == 160
+  expect [281, 381].all(tick => player.app.game.ghosts[0].at(tick).x == 160)
+  player.expect_hints([
+    (281, "Ghost 1 will be under the lamp in  0.0s."),
+    (302, "Ghost 1 will be under the lamp in  0.0s."),
+    (303, too_late),
+    (381, too_late),
+  ])
+}
+
 // Hops for one tick toward the lamp, or toward the door once it's taken.
 fn Player.hop_by_way_of_lamp(edit self) {
   game = @app.game
