@@ -111,9 +111,28 @@ pub fn Game.tick(self) -> Size { @trail.size - 1 }
 // Whether the lamp has been taken, and was by this tick.
 pub fn Game.has_lamp_on(self, tick: Size) -> Bool { @taken_at is some(taken) and taken <= tick }
 
+// Whether the ghost with this path is under the lamp on a tick that's in time. That's one before
+// the timer's last, from which a run at half a pixel a tick gets to the door by the timer's last.
+spec fn is_under_in_time(path: [Spot], lamp: Spot, tick: Int) -> Bool {
+  if path.is_empty() or tick < 0 { return false }
+  body = path[tick % path.size]
+  body.x == lamp.x
+    and 0 <= lamp.y - (body.y + 32) <= 45
+    and tick < 400
+    and lamp.x + 4 * (400 - tick) >= 552
+}
+
 // How many ticks it is from `start` until this ghost is next under the lamp, or none if the timer
 // wins first.
 pub fn Game.ticks_until_under_lamp(self, ghost: Ghost, start: Size) -> Size? {
+  // It never names a tick that's too late, and never passes over one that isn't.
+  claim if result is some(ticks) { is_under_in_time(ghost.path, @lamp.spot, start + ticks) }
+  claim every tick in start..400 {
+    if is_under_in_time(ghost.path, @lamp.spot, tick) {
+      result is some(ticks) and start + ticks <= tick
+    }
+  }
+
   for tick in start..lap_ticks {
     if @lamp.is_in_reach_of(ghost.at(tick)) { return tick - start }
   }

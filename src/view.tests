@@ -293,7 +293,8 @@ test "a ghost that jumps past the lamp isn't under it while its head is over the
   expect ticks_over > 0
 }
 
-// Stands still for a whole lap, and then sets each tick's hint beside what really came next.
+// Stands still for a whole lap, and then sets each tick's hint beside what really came next,
+// in time for a run to the door.
 fn Player.check_hints(edit self) {
   :head(index, _) = @app.game.lamp.perch else panic("only the first lamp is over a step")
   lamp = copy @app.game.lamp.spot
@@ -301,7 +302,8 @@ fn Player.check_hints(edit self) {
   @app.game.steer(:stop)
   while @app.game.phase is :climbing and @app.game.taken_at is none {
     ghost = @app.game.ghosts[index].at(@app.game.tick())
-    sightings.push(ghost.x == lamp.x and 0 <= lamp.y - ghost.y - 32 <= 45)
+    can_reach_door = lamp.x + 4 * (400 - @app.game.tick()) >= 552
+    sightings.push(ghost.x == lamp.x and 0 <= lamp.y - ghost.y - 32 <= 45 and can_reach_door)
     hints.push(@screen().lines()[1].trim())
     @app.game.advance()
   }
