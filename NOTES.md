@@ -11,6 +11,7 @@
 8. Each rewind costs exactly one, nothing else costs any, and I never have more than three or fewer than none.
 9. Each later lamp hangs over a different step from the one that I've just taken, unless rules 2 and 3 leave it no other.
 10. The same seed and the same kept moves always give the same lamps. A game's first lamp depends on its seed alone.
+11. The countdown never names a tick that isn't in time, as README.md defines that, and never passes over one on which its ghost is under the lamp in time.
 
 ## Other rules
 - The lamp must be taken to open the door.
@@ -31,7 +32,7 @@
 - A lamp's step is the one that its height is measured from, so one that's astride two is over the higher. Only the last lamp's step is left out.
 - Each later lamp goes over a ghost that's past the first step, would be under it over a different step, and hasn't moved sideways for eight ticks, at random among all such ticks of all ghosts. If there's none, a passing ghost will do, again at random. A ghost is past the first step once no part of it is over that step.
 - If there's still none, the lamp goes at random among the best of the ticks on which a ghost would be under it. A different step counts most, then being past the first step, and then having been still.
-- The countdown is to the next tick on which the lamp's ghost is under the lamp, and stays at zero while it's there. It leaves out the timer's last tick, even when the hourglass shows that one. The shadow shows just one such place.
+- The countdown is to the next tick on which the lamp's ghost is under the lamp in time, in the hourglass too. It stays at zero while the ghost is there and the tick is still in time. The shadow shows just one such place.
 - A ghost's number shows whole or not at all, in the picture and on the status line.
 - A lamp that's above the screen has an arrow in the top row, which no ghost hides during a lap. One that's straight below the screen has none.
 - During a lap, an untaken lamp that's wholly off to one side has ◀ or ▶ in the last column on that side, which nothing hides. It's on the row of the lamp's foot, or the nearest row in view.

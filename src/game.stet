@@ -1,6 +1,6 @@
 // The laps, their lamps, the timer and the ghosts that the laps leave behind.
 import random { Rng }
-import ./climber { Climber, Move, is_unbroken, overlap }
+import ./climber { Climber, Move, is_unbroken, overlap, stride }
 import ./ghost { Ghost }
 import ./lamp { Lamp, first_height, has_moved_on, is_within_one_jump }
 import ./stair { Spot, body_height, body_width }
@@ -122,8 +122,8 @@ spec fn is_under_in_time(path: [Spot], lamp: Spot, tick: Int) -> Bool {
     and lamp.x + 4 * (400 - tick) >= 552
 }
 
-// How many ticks it is from `start` until this ghost is next under the lamp, or none if the timer
-// wins first.
+// How many ticks it is from `start` until this ghost is next under the lamp, or none if that leaves
+// no time for a run to the door.
 pub fn Game.ticks_until_under_lamp(self, ghost: Ghost, start: Size) -> Size? {
   // It never names a tick that's too late, and never passes over one that isn't.
   claim if result is some(ticks) { is_under_in_time(ghost.path, @lamp.spot, start + ticks) }
@@ -133,7 +133,9 @@ pub fn Game.ticks_until_under_lamp(self, ghost: Ghost, start: Size) -> Size? {
     }
   }
 
-  for tick in start..lap_ticks {
+  run_ticks = (stair.last_x - @lamp.spot.x).ceil_div(stride)
+  last_in_time = min(lap_ticks - 1, lap_ticks - run_ticks)
+  for tick in start..=last_in_time {
     if @lamp.is_in_reach_of(ghost.at(tick)) { return tick - start }
   }
 
