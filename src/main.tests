@@ -1,6 +1,7 @@
 // These tests run the real main on a fake terminal. Time is simulated, so waiting takes no time.
 import sockets { FakeSignals }
 import system { FakeEnv, FakeLog, FakeStdin, FakeStdout }
+import tasks
 import unix { FakeTerminal }
 import extra/tui
 
@@ -69,6 +70,42 @@ test "--seed decides where the lamp hangs" {
   _ = screen.push(drawn)
   line = screen.frame(0).text().lines().first_where(line => line.contains("┊")) else ""
   expect line.char_list().find('┊') == 4 + App.new(seed).game.lamp.spot.x / 8 + 1
+}
+
+// Begins this many games, by losing each and pressing r, and says how many pixels along each one's
+// first lamp was.
+fn first_lamps(games: Size) -> List<Int> {
+  run_as_written()
+  Terminal.rows = 6  // Each game draws 400 frames, so they're small, and the lamp has an arrow.
+  for game in 1..games {
+    Stdin.after(22s * game - 21s, "\x1b[B")
+    Stdin.after(22s * game, "r")
+  }
+
+  Stdin.after(22s * games - 21s, "q")
+  (status, places) = tasks.all(
+    () => main(),
+    () => List.filled_by(games, game => {
+      _ = tasks.sleep(if game == 0 { 500ms } else { 22s })
+      var screen = tui.Pane.new(80, 6, 0)
+      _ = screen.push(Stdout.out)
+      lines = screen.frame(0).text().lines()
+      expect lines[0].contains("Lap 1  20.0s")
+      (lines[2].char_list().find('▲') else panic("the lamp has no arrow")) - 5
+    }),
+  )
+
+  expect status == 0
+  places
+}
+
+test "with --seed, playing again keeps the seed" {
+  Env.arguments = ["--seed", "7"]
+  expect first_lamps(4) == [39, 39, 39, 39]
+}
+
+test "with no --seed, twenty games' first lamps aren't all in one place" {
+  expect Set.of(first_lamps(20)).size > 1
 }
 
 test "a seed has to be a number" {
