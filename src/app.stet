@@ -18,18 +18,24 @@ pub type App {
   // These two are kept out of the game, so that a rewind can't take them back.
   pub readonly rewinds: Int = max_rewinds,
   has_rewound_this_lap: Bool = false,
-  // Each game has the seed after the last one's.
   seed: Int,
+  // Whether every game has the same seed. Otherwise each has the one after the last game's.
+  keeps_seed: Bool,
   best_before: Size = 0,
   rest_ticks_left: Size = 0,
 }
   claim if @mode is :looking(tick) { tick <= 400 }
   claim 0 <= @rewinds <= 3
+  claim every method {
+    @keeps_seed == old @keeps_seed and (not @keeps_seed or @seed == old @seed)
+  }
 
-pub fn App.new(seed: Int) -> App {
+pub fn App.new(seed: Int, keeps_seed: Bool = false) -> App {
   claim result.rewinds == 3 and not result.has_rewound_this_lap
+  claim result.seed == seed and result.keeps_seed == keeps_seed
+  claim identical(result.game, Game.new(seed))
 
-  App { game: Game.new(seed), seed }
+  App { game: Game.new(seed), seed, keeps_seed }
 }
 
 // The most laps that any game of this sitting has finished.
@@ -132,6 +138,9 @@ pub fn App.restart(edit self) {
   proved require @game.phase is :over and @mode is not :looking(_)
   claim @best() == (old self).best() and @game.ghosts.is_empty() and @game.phase is :ready
   claim @rewinds == 3 and not @has_rewound_this_lap
+
+  // Nothing of an earlier game has a say in this one's lamps.
+  claim identical(@game, Game.new(@seed))
 
   @best_before = @best()
   @seed = @seed +% 1

@@ -16,7 +16,7 @@ test "the best score is that of the best single game" {
   }
 }
 
-test "each game has the lamps of the next seed, and the seeds differ" {
+test "unless the seed is kept, each game has the lamps of the next seed, and the seeds differ" {
   var app = App.new(1), places = Set<Int>()
   for seed in 1..=20 {
     expect app.game.lamp == Game.new(seed).lamp

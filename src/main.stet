@@ -35,7 +35,8 @@ fn run_on_screen(edit app: App) -> ui.Ending {
 
 fn main() -> u8 {
   options = cli.read<Options>("stair") catch e { return cli.report(e) }
-  var app = App.new(options.seed else Random.below(1_000_000_000))
+  seed = options.seed else Random.below(1_000_000_000)
+  var app = App.new(seed, keeps_seed: options.seed is not none)
   ending = run_on_screen(edit app) catch e {
     return io.report(1, "stair: can't use the terminal: {e}")
   }

@@ -4,8 +4,8 @@ import ./stair { Spot }
 
 type Player { app: App, session: ui.Session }
 
-fn Player.new(size: (Int, Int) = (80, 24), seed: Int = 1) -> Player {
-  Player { app: App.new(seed), session: ui.Session.new(size) }
+fn Player.new(size: (Int, Int) = (80, 24), seed: Int = 1, keeps_seed: Bool = false) -> Player {
+  Player { app: App.new(seed, keeps_seed), session: ui.Session.new(size) }
 }
 
 fn Player.screen(edit self) -> Text {
@@ -742,6 +742,7 @@ test "the bottom line names the keys that work, and says when the clock is waiti
 // latest ones out, and then plays the rest on a new game, which never looks or rewinds.
 type Diary {
   seed: Int,
+  keeps_seed: Bool,
   game: Game,
   // Each entry is a move, or none for a tick.
   entries: List<Move?> = [],
@@ -754,7 +755,9 @@ type Diary {
   spent_this_lap: Int = 0,
 }
 
-fn Diary.new(seed: Int) -> Diary { Diary { seed, game: Game.new(seed) } }
+fn Diary.new(seed: Int, keeps_seed: Bool) -> Diary {
+  Diary { seed, keeps_seed, game: Game.new(seed) }
+}
 
 table Button | bytes: Str | move: Move? | look: Int {
   left       | "a"        | :left       | -1
@@ -774,7 +777,7 @@ fn Diary.press(edit self, button: Button) {
     if button is :z { (@shown, @is_waiting) = (none, present < 400) }
     if button is :enter and shown < present and @rewinds > 0 { @rewind(shown) }
   } else if button is :r and present == 400 {
-    self = Diary.new(@seed + 1)
+    self = Diary.new(if @keeps_seed { @seed } else { @seed + 1 }, @keeps_seed)
   } else if @rest == 0 and button is :z {
     @shown = present
   } else if @rest == 0 and button.move is some(move) {
@@ -864,16 +867,30 @@ fn Twins.take_step(edit self, step: Step) {
   }
 }
 
-fn Twins.new(seed: Int) -> Twins {
-  Twins { player: Player.new((20, 4), seed), diary: Diary.new(seed) }
+fn Twins.new(seed: Int, keeps_seed: Bool = false) -> Twins {
+  Twins { player: Player.new((20, 4), seed, keeps_seed), diary: Diary.new(seed, keeps_seed) }
 }
 
 test "however you look and rewind, the game is one with just the moves that you kept" (
   seed: u8,
+  keeps_seed: Bool,
   steps: List<Step>,
 ) {
-  var twins = Twins.new(seed)
+  var twins = Twins.new(seed, keeps_seed)
   for step in steps { twins.take_step(step) }
+}
+
+test "with a kept seed, the same moves get the same lamps, whatever the games before them were" (
+  seed: u8,
+  games: [List<Step>; 2],
+) {
+  var twins = Twins.new(seed, keeps_seed: true)
+  for steps in games {
+    for step in steps.first_items(8) { twins.take_step(step) }
+    if twins.diary.shown is not none { twins.press(:z) }
+    for step in [Step.wait(15), :lose, :press(:r), :hop(31)] { twins.take_step(step) }
+    expect not twins.player.app.game.ghosts.is_empty()
+  }
 }
 
 test "the model agrees over several laps, with rewinds among ghosts and out of a procession" {
@@ -1008,4 +1025,20 @@ test "a new game's first lamp may be over the step where the last game ended" {
   expect player.app.game.phase is :over
   player.press("r", 0)
   expect player.app.game.phase is :ready and player.app.game.lamp.spot.x == 39 * 8
+}
+
+test "with --seed 7 the fourth game is the first again, and the best score outlasts it" {
+  var player = Player.new(seed: 7, keeps_seed: true)
+  for _ in 0..3 {
+    player.press(down_key, 400)
+    player.press("r", 0)
+    expect player.app.game.phase is :ready and player.app.game.lamp.spot.x == 39 * 8
+  }
+
+  player.hop_until(140)
+  expect player.app.game.lamp.spot.x == 212
+  player.press("", 15)
+  player.press(down_key, 400)
+  player.press("r" + down_key, 400)
+  expect player.line(0) == "The timer wins. You finished 0 laps, and your best is 1."
 }
