@@ -10,7 +10,7 @@
 7. However I look and rewind, my laps, ghosts, lamps and procession are exactly those of a game with the same seed in which I made only the moves that I kept, on the same ticks.
 8. Each rewind costs exactly one, nothing else costs any, and I never have more than three or fewer than none.
 9. Each later lamp hangs over a different step from the one that I've just taken, unless rules 2 and 3 leave it no other.
-10. The same seed and the same kept moves always give the same lamps. A game's first lamp depends on its seed alone.
+10. The same seed and the same kept moves always give the same lamps. A game's first lamp depends on its seed alone. With `--seed`, every game has that seed.
 11. The countdown never names a tick that isn't in time, as README.md defines that, and never passes over one on which its ghost is under the lamp in time.
 
 ## Other rules
@@ -38,7 +38,7 @@
 - During a lap, an untaken lamp that's wholly off to one side has ◀ or ▶ in the last column on that side, which nothing hides. It's on the row of the lamp's foot, or the nearest row in view.
 - The title is left out unless all of its words fit, which takes 68 columns, and it covers neither the lamp nor the climber. The ▾ counts as part of the climber, and the chain isn't part of the lamp.
 - The procession includes the lap that the timer beat. It lasts as long as that lap, and then begins again.
-- `r` works only once the game is over, and with the hourglass closed. The best score lasts until you quit, and nothing is saved.
+- `r` works only once the game is over, and with the hourglass closed. Without `--seed`, each game has a new seed. The best score lasts until you quit, and nothing is saved.
 - For three quarters of a second after a lap, moves and `z` are ignored, so that leftover keys don't start the next one. The bottom line then names only `q`.
 - While the hourglass is open no time passes, even in the procession. It shows any one tick of this lap, from its start to the timer's last, and never a finished lap.
 - A past or present tick looks as it did then, but with no title. The lost lap's last tick looks like any other of that lap.

@@ -4,7 +4,7 @@ A game for the terminal. The top of this staircase puts you back on its first st
 
     stet build
     tmp/main              # 80 by 24 shows the whole stair, and a smaller terminal scrolls
-    tmp/main --seed 7     # the same laps then get the same lamps
+    tmp/main --seed 7     # the same laps then get the same lamps, in every game
 
 | Key | What it does |
 |-|-|

@@ -143,7 +143,7 @@ pub fn App.restart(edit self) {
   claim identical(@game, Game.new(@seed))
 
   @best_before = @best()
-  @seed = @seed +% 1
+  if not @keeps_seed { @seed = @seed +% 1 }
   @game = Game.new(@seed)
   (@rewinds, @has_rewound_this_lap) = (max_rewinds, false)
 }
