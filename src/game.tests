@@ -357,3 +357,14 @@ test "a rewind to any tick of a lost lap gives back the whole game as it was jus
     rewound.expect_same_as(earlier)
   }
 }
+
+test "a seed's lamps stay where players know them, if no lap ends on the timer's last tick" {
+  var game = Game.new(7), places = List<Int>()
+  for _ in 0..8 {
+    expect bot.play_lap(edit game)
+    places.push(game.lamp.spot.x)
+  }
+
+  expect game.ghosts.all(ghost => ghost.path.size <= 400)
+  expect places == [184, 424, 536, 468, 516, 476, 500, 412]
+}

@@ -98,6 +98,12 @@ test "with no head under it on any other step, the lamp stays over its own, and 
   expect lamp_at(240, 48 + 100).next_places(ghosts) == places
 }
 
+test "a ghost's tick 399 can get the lamp, but its tick 400 can't, even as the only other step" {
+  (tick, place) = each((399, (552, 112 + 124)), (400, (240, 48 + 124)))
+  ghost = Ghost.new(lingering(tick, [(240, 48 + 70)]).path + [Spot { x: 552, y: 112 + 47 }])
+  expect lamp_at(240, 48 + 100).next_places([ghost]) == Set.of([place])
+}
+
 test "a ghost that took its lamp from the side is under the next only earlier in its rise" {
   // The ghost is still rising when it meets a lamp of 11 pixels from the side.
   // Its head is then 122 above the stairs, and was 112 two ticks before, as high as the next lamp.

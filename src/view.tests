@@ -1042,3 +1042,15 @@ test "with --seed 7 the fourth game is the first again, and the best score outla
   player.press("r" + down_key, 400)
   expect player.line(0) == "The timer wins. You finished 0 laps, and your best is 1."
 }
+
+test "a lap that ends on the timer's last tick counts, and the next lamp isn't hung for that tick" {
+  var player = Player.new((60, 4), seed: each(149, 281, 344, 410, 469))
+  first_step = player.lamp_step()
+  player.press(down_key, 260)
+  player.hop_with_pauses([])
+  expect player.app.game.ghosts[0].path.size - 1 == 400
+
+  x = player.app.game.lamp.spot.x
+  expect x >= 9 * 8 and player.lamp_step() != first_step and x != 69 * 8
+  expect player.line(1).starts_with("Ghost 1 will be under the lamp in")
+}
