@@ -51,6 +51,9 @@ pub type Game {
   claim is_within_one_jump(@lamp, @ghosts)
   claim every ghost in @ghosts { ghost.path.size - 1 <= 400 }
 
+  // Each later lamp is hung for a ghost, which gets there before the timer's last tick.
+  claim if @lamp.perch is :head(_, tick) { tick < 400 } else { @ghosts.is_empty() }
+
   // Each lap's lamp is three pixels higher than the last. The second claim doesn't trust `height`.
   claim @lamp.height() == first_height + 3 * stair.pixel * @ghosts.size
   claim @lamp.spot.y == stair.floor_under(@lamp.spot.x) + (5 + 3 * @ghosts.size) * stair.pixel
@@ -140,6 +143,27 @@ pub fn Game.ticks_until_under_lamp(self, ghost: Ghost, start: Size) -> Size? {
   }
 
   none
+}
+
+// No later lap begins with a countdown that has already run out.
+pub proof fn countdown_begins_with_a_time(game: Game) {
+  require not game.ghosts.is_empty()
+  claim game.lamp.perch is :head(index, _)
+    and game.ticks_until_under_lamp(game.ghosts[index], 0) is not none
+
+  // The ghost itself got from under the lamp to the door in time, and no faster than a run.
+  if game.lamp.perch is :head(index, tick) {
+    path = game.ghosts[index].path
+    no_faster_than_a_run(path, tick, path.size - 1)
+    prove is_under_in_time(path, game.lamp.spot, tick)
+  }
+}
+
+proof fn no_faster_than_a_run(path: [Spot], from: Int, to: Int) {
+  require is_unbroken(path) and 0 <= from <= to < path.size
+  claim path[to].x - path[from].x <= 4 * (to - from)
+
+  if from < to { no_faster_than_a_run(path, from, to - 1) }
 }
 
 pub fn Game.steer(edit self, move: Move) {

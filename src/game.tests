@@ -206,7 +206,7 @@ fn Spectator.allowed_perches(self, last: Spot) -> List<(Int, Int)> {
   height = last.y - 16 * last_step + 24
   var under = List<(Int, Int)>()
   for ghost, lap in @laps {
-    for tick, body in lap {
+    for tick, body in lap.first_items(400) {
       if 0 <= 16 * ((body.x + 23) / 72) + height - body.y - 32 <= 45 { under.push((ghost, tick)) }
     }
   }
@@ -274,6 +274,27 @@ test "each lamp goes where the model allows, wherever the laps pause and jump on
   }
 
   expect not game.ghosts.is_empty()
+}
+
+// Waits, hops to the top step and runs along it, so that the head is low enough for the next lamp.
+fn watch_late_lap(seed: Int, waiting_ticks: Size) -> Game {
+  var game = Game.new(seed), spectator = Spectator {}
+  game.steer(:stop)
+  for _ in 0..waiting_ticks { spectator.watch_tick(edit game) }
+  while game.phase is :climbing {
+    if game.climber.spot.x <= 480 { game.hop_by_way_of_lamp() }
+    spectator.watch_tick(edit game)
+  }
+
+  game
+}
+
+test "after a lap with a tick or none to spare, the lamp goes where the model allows" (seed: u8) {
+  quickest = watch_late_lap(seed, 0).ghosts[0].path.size - 1
+  last_tick = each(399, 400)
+  game = watch_late_lap(seed, last_tick - quickest)
+  expect game.ghosts[0].path.size - 1 == last_tick
+  expect game.ticks_until_under_lamp(game.ghosts[0], 0) is not none
 }
 
 test "a real game can leave a lamp no other step, and it still rises and can be won" {

@@ -98,6 +98,7 @@ pub fn Lamp.next(self, ghosts: [Ghost], edit rng: Rng) -> Lamp {
   proved require is_unbroken(ghosts[ghosts.size - 1].path)
   claim is_within_one_jump(result, ghosts)
   claim result.height() == @height() + rise
+  claim result.perch is :head(_, tick) and tick < 400
 
   // Whoever gets onto that head touches the lamp, at once or at the top of a jump.
   claim result.perch is :head(ghost, tick) and any lift in [0, jump_height] {
