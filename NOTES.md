@@ -2,7 +2,7 @@
 
 ## Rules that must always hold
 1. A ghost is exactly where I was on that tick of its lap, whatever happens around it, and every lap that I finish leaves one.
-2. Each lamp is straight above a step, or a place that a ghost's head really reaches in time, by no more than one jump.
+2. Each lamp is straight above a step, or a place that a ghost's head really reaches before the timer's last tick, by no more than one jump.
 3. Each lamp hangs higher above the stairs than the last.
 4. I never get deeper into a ghost that's level with me and overlaps me by half a body or less, unless it walks through me when I have nowhere to go. I never fall through a head or a step.
 5. A lap counts only when I reach the top with its lamp, and then I'm back on the first step.
@@ -11,7 +11,7 @@
 8. Each rewind costs exactly one, nothing else costs any, and I never have more than three or fewer than none.
 9. Each later lamp hangs over a different step from the one that I've just taken, unless rules 2 and 3 leave it no other.
 10. The same seed and the same kept moves always give the same lamps. A game's first lamp depends on its seed alone. With `--seed`, every game has that seed.
-11. The countdown never names a tick that isn't in time, as README.md defines that, and never passes over one on which its ghost is under the lamp in time.
+11. The countdown never names a tick that isn't in time, as README.md defines that, and never passes over one on which its ghost is under the lamp in time. It always has a time to give when a later lap begins.
 
 ## Other rules
 - The lamp must be taken to open the door.
@@ -26,7 +26,7 @@
 - A head that catches up with your jump lifts you, gives you footing and stops your run, as any landing on a head does. You keep the rest of that jump.
 - A jump still works if its key is up to three ticks early for a landing, or late for an edge.
 - The door is 6 pixels high. You're at it when you're against the end of the top step with your feet below its lintel, so a lap doesn't end in the sky above it.
-- Reaching the door on the timer's last tick counts.
+- Reaching the door on the timer's last tick counts. No lamp is hung for a ghost's tick 400, though, even if that's the only place over a different step.
 - The first lamp is 5 pixels above its step, and each later one is 3 more. A body is 4 pixels tall, and a jump lifts it by about 5½.
 - A head is "under the lamp" when it's straight below it: no higher than the lamp's foot, and no lower than a jump lifts the feet. Hanging a lamp, the shadow and the countdown all go by that.
 - A lamp's step is the one that its height is measured from, so one that's astride two is over the higher. Only the last lamp's step is left out.

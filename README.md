@@ -21,7 +21,7 @@ Ghosts block and shove you from the side. A head lifts you when it jumps, but wa
 
 The countdown counts only the ticks that are in time. A tick is in time if it's before the timer's last, and a run that set off from the lamp's place on that tick would reach the door by the timer's last. That run is half a pixel a tick, to 69 pixels along, with nothing added for jumps, falls or ghosts. So a time on the countdown is no promise that you'll make it.
 
-The lamp moves on. Each new one hangs over a different step from the one that you've just taken, so it's worth leaving a jump on another step. It goes over a ghost that has been still there, at the right height, or else over one that's only passing, which is harder to catch. It stays over the same step only if no ghost is ever at the right height over any other, and it may come back to an earlier lamp's step.
+The lamp moves on. Each new one hangs over a different step from the one that you've just taken, so it's worth leaving a jump on another step. It goes over a ghost that has been still there, at the right height, or else over one that's only passing, which is harder to catch. It stays over the same step only if no ghost is at the right height over any other before the timer's last tick, and it may come back to an earlier lamp's step.
 
 ## The hourglass
 `z` stops the clock and opens the hourglass, which shows one tick of this lap. There are 20 ticks to a second. Looking is free.

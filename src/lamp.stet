@@ -1,6 +1,7 @@
 // Where each lap's lamp hangs.
 import random { Rng }
 import ./climber { is_unbroken, jump_height }
+import ./game { lap_ticks }
 import ./ghost { Ghost }
 import ./stair { Spot, body_height, body_width, pixel }
 
@@ -65,16 +66,20 @@ spec fn was_still(path: [Spot], tick: Int) -> Bool {
   8 <= tick < path.size and every earlier in tick - 8..tick { path[earlier].x == path[tick].x }
 }
 
+spec fn ends_at_door_in_time(path: [Spot]) -> Bool {
+  0 < path.size <= 401 and path[path.size - 1].x == 552 and every body in path { body.x <= 552 }
+}
+
 spec fn has_still_head(lamp: Lamp, ghosts: [Ghost]) -> Bool {
   lamp.perch is :head(ghost, tick) and ghost < ghosts.size and was_still(ghosts[ghost].path, tick)
 }
 
-// The lamp is over a different step from the one at `last`, unless no head on any other is ever
-// under a lamp of its height.
+// The lamp is over a different step from the one at `last`, unless no head on any other is under a
+// lamp of its height before the timer's last tick.
 pub spec fn has_moved_on(lamp: Lamp, last: Spot, ghosts: [Ghost]) -> Bool {
   step_of(lamp.spot.x) != step_of(last.x) or every ghost in ghosts {
-    every body in ghost.path {
-      step_of(body.x) == step_of(last.x) or not is_under(body, lamp.height())
+    every tick, body in ghost.path {
+      tick >= 400 or step_of(body.x) == step_of(last.x) or not is_under(body, lamp.height())
     }
   }
 }
@@ -96,6 +101,7 @@ pub fn Lamp.next(self, ghosts: [Ghost], edit rng: Rng) -> Lamp {
   proved require @height() >= first_height
   proved require ghosts[ghosts.size - 1].path[0] == stair.start
   proved require is_unbroken(ghosts[ghosts.size - 1].path)
+  proved require ends_at_door_in_time(ghosts[ghosts.size - 1].path)
   claim is_within_one_jump(result, ghosts)
   claim result.height() == @height() + rise
   claim result.perch is :head(_, tick) and tick < 400
@@ -111,7 +117,10 @@ pub fn Lamp.next(self, ghosts: [Ghost], edit rng: Rng) -> Lamp {
   claim has_moved_on(result, @spot, ghosts)
   claim every ghost in ghosts {
     every tick, body in ghost.path {
-      if is_under(body, result.height()) and step_of(body.x) != step_of(@spot.x) and body.x >= 72 {
+      if tick < 400
+          and is_under(body, result.height())
+          and step_of(body.x) != step_of(@spot.x)
+          and body.x >= 72 {
         result.spot.x >= 72 and (has_still_head(result, ghosts) or not was_still(ghost.path, tick))
       }
     }
@@ -120,9 +129,11 @@ pub fn Lamp.next(self, ghosts: [Ghost], edit rng: Rng) -> Lamp {
   height = @height() + rise
   places = choices(ghosts, height)
 
-  // There's always a place.
+  // There's always a place. A ghost that took its lamp on the timer's last tick was at the door, so
+  // a tick earlier it was on the same step, and high enough.
   spec newest = ghosts[ghosts.size - 1].path
-  proof some_head_is_under(height, newest, newest.find_where(body => @is_touched_from(body)) else 0)
+  spec taken_at = newest.find_where(body => @is_touched_from(body)) else 0
+  proof some_head_is_under(height, newest, min(taken_at, 399))
   prove not places.is_empty()
 
   best = @best_of(places, ghosts)
@@ -165,10 +176,14 @@ fn prefer(lamps: [Lamp], is_wanted: fn(Lamp) -> Bool) -> List<Lamp> {
   if wanted.is_empty() { copy lamps } else { wanted }
 }
 
-// One lamp for each tick on which a head is within a jump below this height.
+// One lamp for each tick on which a head is within a jump below this height. The timer's last tick
+// is too late for anyone to use.
 fn choices(ghosts: [Ghost], height: Int) -> List<Lamp> {
   claim every lamp in result {
-    lamp.perch is :head(_, _) and is_within_one_jump(lamp, ghosts) and lamp.height() == height
+    lamp.perch is :head(_, tick)
+      and tick < 400
+      and is_within_one_jump(lamp, ghosts)
+      and lamp.height() == height
   }
 
   claim every index, ghost in ghosts { has_each_place(result, index, ghost.path, height) }
@@ -182,17 +197,18 @@ fn choices(ghosts: [Ghost], height: Int) -> List<Lamp> {
       invariant has_each_place(lamps, index, ghost.path[..tick], height)
 
       lamp = Lamp { spot: spot_above(body.x, height), perch: :head(index, tick) }
-      if lamp.is_in_reach_of(body) { lamps.push(lamp) }
+      if tick < lap_ticks and lamp.is_in_reach_of(body) { lamps.push(lamp) }
     }
   }
 
   lamps
 }
 
-// Whether there's a lamp for each tick on which the ghost with this index and path is under one.
+// Whether there's a lamp for each tick before the timer's last on which the ghost with this index
+// and path is under one.
 spec fn has_each_place(lamps: [Lamp], index: Int, path: [Spot], height: Int) -> Bool {
   every tick, body in path {
-    if is_under(body, height) {
+    if tick < 400 and is_under(body, height) {
       any lamp in lamps {
         lamp.perch is :head(ghost, at) and ghost == index and at == tick
       }
@@ -205,7 +221,7 @@ spec fn has_each_place(lamps: [Lamp], index: Int, path: [Spot], height: Int) -> 
 proof fn some_head_is_under(height: Int, path: [Spot], tick: Int) {
   require 0 <= tick < path.size and path[0] == stair.start and is_unbroken(path)
   require 32 <= height <= path[tick].y + 32 + 45 - 16 * step_of(path[tick].x)
-  claim any body in path { is_under(body, height) }
+  claim any earlier, body in path { earlier <= tick and is_under(body, height) }
 
   if not is_under(path[tick], height) { some_head_is_under(height, path, tick - 1) }
 }

@@ -104,6 +104,14 @@ test "a ghost's tick 399 can get the lamp, but its tick 400 can't, even as the o
   expect lamp_at(240, 48 + 100).next_places([ghost]) == Set.of([place])
 }
 
+test "a ghost that took its lamp only on tick 400 is under the next a tick earlier" {
+  // It rises as fast as anyone can, and its head just meets the lamp's foot.
+  leap = lingering(1, [(548, 112 + 59), (552, 112 + 68)])
+  ghost = Ghost.new(lingering(399, [(544, 112)]).path + leap.path)
+  expect lamp_at(552, 112 + 100).followers([ghost])
+    == Set.of([Lamp { spot: Spot { x: 548, y: 112 + 124 }, perch: :head(0, 399) }])
+}
+
 test "a ghost that took its lamp from the side is under the next only earlier in its rise" {
   // The ghost is still rising when it meets a lamp of 11 pixels from the side.
   // Its head is then 122 above the stairs, and was 112 two ticks before, as high as the next lamp.
