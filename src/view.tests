@@ -589,6 +589,28 @@ test "the time at the start of a short status line doesn't cut ghost 10 to 1" {
   }
 }
 
+// The second line, as a screen of this width would show it.
+fn Player.hint_at(self, columns: Size) -> Text {
+  var narrow = Player { ..Player.new((columns, 4)), app: @app }
+  narrow.line(1)
+}
+
+test "a countdown that doesn't fit has a short form, which keeps its time" {
+  var player = Player.on_lap_two()
+  expect player.hint_at(40) == "Ghost 1 will be under the lamp in  2.7s."
+  for columns in [39, 36, 17] { expect player.hint_at(columns) == "Ghost 1 in  2.7s." }
+  expect player.hint_at(14) == "Ghost 1 in …"
+
+  player.press("z" + up_key, 0)
+  expect player.hint_at(53) == "1.00s ahead  Ghost 1 will be under the lamp in  1.7s."
+  for columns in [52, 50, 30] {
+    expect player.hint_at(columns) == "1.00s ahead  Ghost 1 in  1.7s."
+  }
+
+  player.press(up_key.repeat(9), 0)
+  expect player.hint_at(36) == "10.00s ahead  Ghost 1 is too late."
+}
+
 fn Player.rewind_to(edit self, tick: Size) {
   back = @app.game.tick() - tick
   @press("z" + down_key.repeat(back / 20) + left_key.repeat(back % 20) + enter_key, 0)
