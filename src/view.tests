@@ -611,6 +611,60 @@ test "a countdown that doesn't fit has a short form, which keeps its time" {
   expect player.hint_at(36) == "10.00s ahead  Ghost 1 is too late."
 }
 
+// Sets the countdown on a screen of each width beside the one on a wide screen.
+fn Player.check_every_width(self) {
+  whole = @hint_at(80)
+  (lead, some(rest)) = whole.cut_text("Ghost ") else panic("there's no countdown")
+  number = rest.cut(' ').0
+  time = rest.cut_text("lamp in ").1?.trim_suffix(".")
+  short = "{lead}Ghost {number} "
+    + if time is some(padded) { "in {padded}." } else { "is too late." }
+
+  for columns in 1..=70 {
+    line = @hint_at(columns)
+    if whole.size <= columns {
+      expect line == whole
+    } else if short.size <= columns {
+      expect line == short
+    } else {
+      // It's cut short, and has no digit that isn't part of a whole number or a whole time.
+      kept = line.strip_suffix("…") else panic("it isn't marked as cut short: {line}")
+      expect short.starts_with(kept) and kept.size >= min(columns - 1, lead.size)
+      figures = kept.trim_prefix(lead.first_bytes(kept.size)).words().filter(w => w[0].is_digit())
+      expect figures.all(word => word == number or word == time?.trim())
+      expect figures.has(number) == (columns > "{lead}Ghost {number}".size)
+    }
+  }
+}
+
+test "at any width the countdown says as much as fits, and shows no part of a number or a time" {
+  var player = Player.new()
+  laps = each(1, 10)
+  if laps == 1 {
+    // This ghost is slow, so its countdown begins at over ten seconds.
+    player.press("s", 220)
+    player.hop_to(600)
+    expect not player.hint_at(80).contains("in  ")
+  } else {
+    for _ in 0..laps { expect bot.play_lap(edit player.app.game) }
+  }
+
+  player.press("", 15)
+  expect player.hint_at(80).starts_with("Ghost {laps} will")
+  player.check_every_width()
+  player.press("s", 20)
+  player.check_every_width()
+  player.press("zs", 0)
+  for _ in 0..=20 {
+    player.check_every_width()
+    player.press("w", 0)
+  }
+
+  expect player.hint_at(80).contains("won't")
+  player.press("zs", 379)
+  player.check_every_width()
+}
+
 fn Player.rewind_to(edit self, tick: Size) {
   back = @app.game.tick() - tick
   @press("z" + down_key.repeat(back / 20) + left_key.repeat(back % 20) + enter_key, 0)
