@@ -33,7 +33,8 @@
 - Each later lamp goes over a ghost that's past the first step, would be under it over a different step, and hasn't moved sideways for eight ticks, at random among all such ticks of all ghosts. If there's none, a passing ghost will do, again at random. A ghost is past the first step once no part of it is over that step.
 - If there's still none, the lamp goes at random among the best of the ticks on which a ghost would be under it. A different step counts most, then being past the first step, and then having been still.
 - The countdown is to the next tick on which the lamp's ghost is under the lamp in time, in the hourglass too. It stays at zero while the ghost is there and the tick is still in time. The shadow shows just one such place.
-- A ghost's number shows whole or not at all, in the picture and on the status line.
+- A countdown that doesn't fit whole is `Ghost 1 in  1.7s.` or `Ghost 1 is too late.`, after the hourglass's words. If that doesn't fit either, it's cut short.
+- A ghost's number shows whole or not at all, in the picture and on the status line. So does the countdown's time, which shows only if all of the short line does.
 - A lamp that's above the screen has an arrow in the top row, which no ghost hides during a lap. One that's straight below the screen has none.
 - During a lap, an untaken lamp that's wholly off to one side has ◀ or ▶ in the last column on that side, which nothing hides. It's on the row of the lamp's foot, or the nearest row in view.
 - The title is left out unless all of its words fit, which takes 68 columns, and it covers neither the lamp nor the climber. The ▾ counts as part of the climber, and the chain isn't part of the lamp.

@@ -118,14 +118,25 @@ fn time_from_now(ticks: Int) -> Text {
 }
 
 fn countdown(game: Game, index: Size, tick: Size, columns: Int) -> Text {
-  // A line that's too long is cut short with an ellipsis, which mustn't fall inside the number.
+  // A line that's too long is cut short with an ellipsis, which mustn't fall inside the number or
+  // the time.
   name = "Ghost {index + 1}"
   if columns <= name.size { return "Ghost …" }
 
   match game.ticks_until_under_lamp(game.ghosts[index], tick) {
-    some(ticks) => "{name} will be under the lamp in {seconds(ticks).pad_start(5)}."
-    none => "{name} won't be under the lamp again in time."
+    some(ticks) => {
+      time = seconds(ticks).pad_start(5)
+      if_fits("{name} will be under the lamp in {time}.", columns)
+        else if_fits("{name} in {time}.", columns)
+        else "{name} in …"
+    }
+    none =>
+      if_fits("{name} won't be under the lamp again in time.", columns) else "{name} is too late."
   }
+}
+
+fn if_fits(take line: Text, columns: Int) -> Text? {
+  if line.char_count() <= columns { line } else { none }
 }
 
 // Names just the keys that work now, in at most 80 columns.
