@@ -1130,3 +1130,32 @@ test "a lap that ends on the timer's last tick counts, and the next lamp isn't h
   expect x >= 9 * 8 and player.lamp_step() != first_step and x != 69 * 8
   expect player.line(1).starts_with("Ghost 1 will be under the lamp in")
 }
+
+// The column and the color of each ▲ in the scene's top row.
+fn Player.top_arrows(edit self) -> List<(Int, Color)> {
+  frame = @session.render((edit provider) => with ui.View = edit provider { show(edit @app) })
+  var arrows = List<(Int, Color)>(), column = 0
+  for run in frame.runs()[2] {
+    for symbol in run.text.chars {
+      if symbol == '▲' { arrows.push((column, run.style.color)) }
+      column += 1
+    }
+  }
+
+  arrows
+}
+
+test "in the procession a lamp that's above the screen has an arrow, which lights when it does" {
+  (lit, unlit) = (Color.numbered(220), Color.numbered(240))
+  var player = Player.new((80, 10), seed: 7)
+  expect player.top_arrows() == [(44, lit)]
+  player.hop_until(140)
+  player.press("", 15)
+  expect player.top_arrows() == [(31, lit)]
+
+  player.press(down_key, 400)
+  expect player.app.game.phase is :over and player.app.game.replay_tick == 0
+  expect player.top_arrows() == [(31, unlit), (44, unlit)]
+  player.press("", 145)
+  expect player.top_arrows() == [(31, unlit), (44, lit)]
+}
