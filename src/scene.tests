@@ -7,7 +7,11 @@ import ./lamp { Lamp }
 type Place = (Int, Int)
 
 // What a frame shows, by column and by pixels above the frame's lower edge.
-type Shot { pixels: Map<Place, Color> = Map(), marks: Map<Place, Char> = Map() }
+type Shot {
+  pixels: Map<Place, Color> = Map(),
+  marks: Map<Place, Char> = Map(),
+  mark_colors: Map<Place, Color> = Map(),
+}
 
 // The frame is tall enough that nothing scrolls, unless `size` is given.
 fn Shot.of(game: Game, size: (Int, Int) = (80, 40)) -> Shot { Shot.of_frame(frame_of(game, size)) }
@@ -28,7 +32,11 @@ fn Shot.of_frame(frame: Frame) -> Shot {
         (ink, paper) = (run.style.color, run.style.background)
         shot.pixels[(x, y + 1)] = if symbol is '█' | '▀' { ink } else { paper }
         shot.pixels[(x, y)] = if symbol is '█' | '▄' { ink } else { paper }
-        if symbol is not '█' | '▀' | '▄' | ' ' { shot.marks[(x, y)] = symbol }
+        if symbol is not '█' | '▀' | '▄' | ' ' {
+          shot.marks[(x, y)] = symbol
+          shot.mark_colors[(x, y)] = ink
+        }
+
         x += 1
       }
     }
@@ -411,6 +419,82 @@ test "on a small screen, the procession keeps its highest walker in view" {
   for _ in 1..game.ghosts[0].path.size { game.advance() }
   colors = Shot.of(game, (30, 6)).figures().values()
   expect colors.count(color => color == Color.numbered(palette[0])) == 7 and not colors.has(white)
+}
+
+// Compares the procession's arrows with its lamps. For each lamp that shares its arrow's cell with
+// an earlier one, it returns whether the earlier is lit, and whether it is itself.
+fn check_procession_arrows(game: Game, columns: Int, rows: Int) -> List<(Bool, Bool)> {
+  paths = game.ghosts.map(ghost => ghost.path) + [game.trail]
+  walkers = paths.map(path => path[game.replay_tick % path.size])
+  highest = walkers.max_by(spot => spot.y) else panic("there's always one lap")
+
+  // These are in the pixels of a frame that doesn't scroll.
+  left = if columns == 80 { 0 } else { 4 + (highest.x / 8 - columns / 2).clamp(0, 72 - columns) }
+  top = 2 * rows + max(0, highest.y / 8 + 8 - 2 * rows) / 2 * 2
+  var bodies = Map<Place, Color>()
+  for walker in walkers { paint_body(edit bodies, walker, white) }
+
+  var due = Map<Place, Color>(), sharings = List<(Bool, Bool)>()
+  for lap, spot in game.trophies.map(trophy => trophy.spot) + [game.lamp.spot] {
+    (x, y) = place_of(spot)
+    is_hidden = bodies.has((x + 1, top - 1)) or bodies.has((x + 1, top - 2))
+    if y < top or is_hidden or not (left <= x + 1 < left + columns) { continue }
+
+    lamp = Lamp { spot, perch: :step }
+    is_lit = paths[lap].first_items(game.replay_tick + 1).any(body => lamp.is_touched_from(body))
+    cell = (x + 1 - left, 2 * rows - 2)
+    if due.get(cell) is some(color) { sharings.push((color == gold, is_lit)) }
+    if due.get(cell) != gold {
+      due[cell] = if is_lit { gold } else { gray }
+    }
+  }
+
+  shot = Shot.of(game, (columns, rows))
+  expect Map.of(shot.arrows().keys(), place => (place, shot.mark_colors[place])) == due
+  expect shot.arrows().all((_, mark) => mark == '▲')
+  sharings
+}
+
+// Lets the timer win, and checks each tick of the procession on screens of several sizes.
+fn check_procession(take game: Game) -> Set<(Bool, Bool)> {
+  var sharings = Set<(Bool, Bool)>()
+  game.steer(:stop)
+  while game.phase is :climbing { game.advance() }
+  for _ in 0..=400 {
+    for (columns, rows) in [(80, 2), (80, 7), (30, 13), (80, 21)] {
+      sharings.extend(check_procession_arrows(game, columns, rows))
+    }
+
+    game.advance()
+  }
+
+  sharings
+}
+
+test "on each tick of a procession, every lamp above the screen has an arrow in its own color" {
+  _ = check_procession(game_after(each(0, 4, 12)))
+}
+
+test "a lit arrow shows over the unlit one of a later lamp in the same column" {
+  // The third lamp is in the first one's column, and is never taken.
+  var game = Game.new(9)
+  for _ in 0..2 { expect bot.play_lap(edit game) }
+  expect check_procession(game).has((true, false))
+}
+
+test "a lit arrow shows over the unlit one of an earlier lamp in the same column" {
+  // The first lap takes its lamp late. The third lamp is in the same column, and is taken early.
+  var game = Game.new(222)
+  game.steer(:stop)
+  for _ in 0..240 { game.advance() }
+  while game.phase is :climbing {
+    game.steer(:right)
+    game.steer(:jump)
+    game.advance()
+  }
+
+  for _ in 0..2 { expect bot.play_lap(edit game) }
+  expect check_procession(game).has((false, true))
 }
 
 test "the procession has no arrows to the side" {
