@@ -36,6 +36,7 @@
 - A countdown that doesn't fit whole is `Ghost 1 in  1.7s.` or `Ghost 1 is too late.`, after the hourglass's words. If that doesn't fit either, it's cut short.
 - A ghost's number shows whole or not at all, in the picture and on the status line. So does the countdown's time, which shows only if all of the short line does.
 - A lamp that's above the screen has an arrow in the top row, which no ghost hides during a lap. One that's straight below the screen has none.
+- In the procession that arrow has its lamp's color, lit or unlit. Where a lit and an unlit one share a cell, the lit one shows. A walker can hide either.
 - During a lap, an untaken lamp that's wholly off to one side has ◀ or ▶ in the last column on that side, which nothing hides. It's on the row of the lamp's foot, or the nearest row in view.
 - The title is left out unless all of its words fit, which takes 68 columns, and it covers neither the lamp nor the climber. The ▾ counts as part of the climber, and the chain isn't part of the lamp.
 - The procession includes the lap that the timer beat. It lasts as long as that lap, and then begins again.

@@ -60,7 +60,10 @@ fn draw_lap(edit frame: Frame, game: Game, looked_at: Size?) {
   draw_doors(edit picture, is_open: has_lamp)
   if not has_lamp { draw_hint(edit picture, game, tick) }
   for index, ghost in game.ghosts { draw_body(edit picture, ghost.at(tick), ghost_color(index)) }
-  if not has_lamp { draw_lamp(edit picture, game.lamp.spot, lived_tick) }
+  if not has_lamp {
+    draw_lamp(edit picture, game.lamp.spot, lived_tick)
+    draw_top_arrow(edit picture, game.lamp.spot, lamp_color)
+  }
 
   // The climber shines with the lamp, once it's taken.
   draw_body(edit picture, spot, if has_lamp { lamp_color } else { climber_color })
@@ -150,11 +153,7 @@ fn draw_procession(edit frame: Frame, game: Game) {
   highest = walkers.max_by(spot => spot.y) else panic("there's always one lap")
   var picture = backdrop(frame, highest, headroom: 2)
   draw_doors(edit picture, is_open: true)
-  for trophy in game.trophies {
-    draw_replayed_lamp(edit picture, trophy.spot, trophy.taken_at, game.replay_tick)
-  }
-
-  draw_replayed_lamp(edit picture, game.lamp.spot, game.taken_at, game.replay_tick)
+  draw_replayed_lamps(edit picture, game)
   for index, spot in walkers {
     color = if index < game.ghosts.size { ghost_color(index) } else { climber_color }
     draw_body(edit picture, spot, color)
@@ -163,11 +162,22 @@ fn draw_procession(edit frame: Frame, game: Game) {
   picture.show(edit frame)
 }
 
-fn draw_replayed_lamp(edit picture: Picture, spot: Spot, taken_at: Size?, tick: Size) {
-  if taken_at is some(taken) and tick >= taken {
-    draw_lamp(edit picture, spot, tick)
-  } else {
-    picture.sprite(to_pixels(spot.x), to_pixels(spot.y), lantern, unlit_color)
+fn draw_replayed_lamps(edit picture: Picture, game: Game) {
+  tick = game.replay_tick
+  lamps = game.trophies.map(trophy => (trophy.spot, trophy.taken_at <= tick))
+    + [(game.lamp.spot, game.has_lamp_on(tick))]
+
+  for (spot, is_lit) in lamps {
+    if is_lit {
+      draw_lamp(edit picture, spot, tick)
+    } else {
+      picture.sprite(to_pixels(spot.x), to_pixels(spot.y), lantern, unlit_color)
+    }
+  }
+
+  // The arrows go over every lamp and chain, and a lit one over an unlit one.
+  for (spot, is_lit) in lamps.sorted_by(((_, is_lit)) => is_lit) {
+    draw_top_arrow(edit picture, spot, if is_lit { lamp_color } else { unlit_color })
   }
 }
 
@@ -232,8 +242,6 @@ fn draw_doors(edit picture: Picture, is_open: Bool) {
   picture.sprite(to_pixels(stair.last_x) - 1, top, shape, color)
 }
 
-// A lamp that's too high to see is shown by an arrow at the top of the screen, which covers any
-// ghost or shadow that's there.
 fn draw_lamp(edit picture: Picture, spot: Spot, tick: Size) {
   (x, y) = (to_pixels(spot.x), to_pixels(spot.y))
   for chain in y + 3..picture.top() { picture.mark(x + 1, chain, "┊", :numbered(240)) }
@@ -241,12 +249,17 @@ fn draw_lamp(edit picture: Picture, spot: Spot, tick: Size) {
   spread = 2 + tick / 6 % 2
   picture.mark(x + 1 - spread, y, "(", glow_color)
   picture.mark(x + 1 + spread, y, ")", glow_color)
+}
 
-  if y >= picture.top() { picture.badge(x + 1, picture.top() - 1, "▲", lamp_color) }
+// A lamp that's too high to see is shown by an arrow at the top of the screen, which covers
+// whatever has been drawn there.
+fn draw_top_arrow(edit picture: Picture, spot: Spot, color: Color) {
+  (x, y) = (to_pixels(spot.x), to_pixels(spot.y))
+  if y >= picture.top() { picture.badge(x + 1, picture.top() - 1, "▲", color) }
 }
 
 // Points to a lamp whose middle is off to one side, from the last column. A high lamp with just
-// its edge over that column gets ▲ there, since the one that `draw_lamp` drew is out of view.
+// its edge over that column gets ▲ there, since the one that `draw_top_arrow` drew is out of view.
 fn draw_side_arrow(edit picture: Picture, spot: Spot) {
   (middle, y) = (to_pixels(spot.x) + 1, to_pixels(spot.y))
   column = max(picture.left, min(middle, picture.right() - 1))
