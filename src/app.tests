@@ -2,7 +2,7 @@ import ./bot
 
 // Finishes some laps, and then lets the timer win.
 fn App.play_game(edit self, laps: Size) {
-  for _ in 0..laps { expect bot.play_lap(edit @game) }
+  bot.win_laps(edit @game, laps)
   @game.steer(:stop)
   while @game.phase is :climbing { @advance() }
 }

@@ -1,20 +1,9 @@
 import ./bot
 
-// Makes one tick's moves, toward the lamp, or toward the door once it's taken.
-fn Game.hop_by_way_of_lamp(edit self) {
-  is_past_lamp = @taken_at is none and @climber.spot.x > @lamp.spot.x
-  @steer(if is_past_lamp { :left } else { :right })
-  @steer(:jump)
-}
-
-// Waits, and then hops up the stair, by way of a low lamp, until the lap ends one way or the other.
-fn Game.hop_to_top(edit self, waiting_ticks: Size = 0) {
-  @steer(:stop)
-  for _ in 0..waiting_ticks { @advance() }
-  while @phase is :climbing {
-    @hop_by_way_of_lamp()
-    @advance()
-  }
+// Waits, and then rushes by way of a low lamp until the lap ends, one way or the other.
+fn Game.rush_to_top(edit self, waiting_ticks: Size = 0) {
+  bot.play(edit self, [:stop], waiting_ticks)
+  while @phase is :climbing { bot.play(edit self, bot.rush_by_way_of_lamp(self)) }
 }
 
 test "the clock waits for the first key of a lap" {
@@ -29,7 +18,7 @@ test "the clock waits for the first key of a lap" {
 test "the top puts the climber back on the first step, beside a ghost of each lap" {
   var game = Game.new(1)
   for lap in 1..=2 {
-    game.hop_to_top()
+    game.rush_to_top()
     expect game.phase is :ready and game.climber.spot == stair.start and game.tick() == 0
     expect game.ghosts.size == lap
     expect game.ghosts.all(ghost => ghost.path[ghost.path.size - 1].is_at_door())
@@ -49,18 +38,18 @@ test "the timer wins after 20 seconds, and then keys do nothing" {
 
 test "reaching the top on the very last tick counts" {
   var quickest = Game.new(1)
-  quickest.hop_to_top()
+  quickest.rush_to_top()
   spare_ticks = lap_ticks - (quickest.ghosts[0].path.size - 1)
 
   (lateness, phase) = each((0, Phase.ready), (1, Phase.over))
   var game = Game.new(1)
-  game.hop_to_top(spare_ticks + lateness)
+  game.rush_to_top(spare_ticks + lateness)
   expect game.phase == phase
 }
 
 test "the climber can stand on the ghost of an earlier lap" {
   var game = Game.new(1)
-  game.hop_to_top(waiting_ticks: 60)
+  game.rush_to_top(waiting_ticks: 60)
   game.steer(:jump)
   for _ in 0..60 { game.advance() }
   expect game.climber.spot == Spot { x: 0, y: stair.body_height }
@@ -72,7 +61,7 @@ test "the climber can stand on the ghost of an earlier lap" {
 
 test "a lap with the same moves as a ghost's leaves the first step with it, and isn't held back" {
   var game = Game.new(1)
-  game.hop_to_top()
+  game.rush_to_top()
   expect game.ghosts[0].path[1].x == 4
   for spot in copy game.ghosts[0].path[1..game.ghosts[0].path.size - 1] {
     game.steer(:right)
@@ -85,7 +74,7 @@ test "a lap with the same moves as a ghost's leaves the first step with it, and 
 test "a jump from a head is a whole jump, even if the ghost takes off on the same tick" {
   (run, x) = each((Move.stop, 0), (Move.right, 36))
   var game = Game.new(1)
-  game.hop_to_top(waiting_ticks: 60)
+  game.rush_to_top(waiting_ticks: 60)
   game.steer(:jump)
   for _ in 0..60 { game.advance() }
 
@@ -111,7 +100,7 @@ test "any one of forty ghosts blocks the way, and can be stood upon" {
 
 test "a climber can land on a ghost in the very tick when it's back on the first step" {
   var game = Game.new(1)
-  game.hop_to_top()
+  game.rush_to_top()
 
   // A jump is 35 high after 14 ticks, and 30 after 15.
   game.steer(:stop)
@@ -166,15 +155,17 @@ test "a lap doesn't end in the sky above the door, but on dropping into it" {
 test "each lap lights a new lamp, three pixels higher" (seed: Int) {
   var game = Game.new(seed)
   expect game.lamp.height() == 40
-  game.hop_to_top()
+  game.rush_to_top()
   expect game.lamp.height() == 64 and game.taken_at is none and game.lamp.perch is :head(0, _)
 }
 
 // What a spectator has seen of a game. It judges the spec's rules with numbers of its own.
 type Spectator { laps: List<List<Spot>> = [], lap: List<Spot> = [Spot { x: 0, y: 0 }] }
 
-// Plays one tick, and checks that each ghost is where the climber was seen on that tick.
-fn Spectator.watch_tick(edit self, edit game: Game) {
+// Makes the moves, plays one tick, and checks that each ghost is where the climber was seen on that
+// tick.
+fn Spectator.watch_tick(edit self, edit game: Game, moves: [Move] = []) {
+  for move in moves { game.steer(move) }
   if game.phase is not :climbing { return }
   lamp_before = copy game.lamp
   game.advance()
@@ -235,10 +226,7 @@ fn Spectator.check_choice(self, last: Lamp, game: Game) {
 }
 
 fn Spectator.watch_bot(edit self, edit game: Game) {
-  for moves in bot.plan_lap(game) else panic("the bot can't win lap {@laps.size + 1}") {
-    for move in moves { game.steer(move) }
-    for _ in 0..bot.ticks_per_turn { @watch_tick(edit game) }
-  }
+  for moves in bot.plan_lap(game) { @watch_tick(edit game, moves) }
 }
 
 test "ten laps can be won, and the ghosts and lamps follow the rules throughout" {
@@ -256,10 +244,9 @@ test "each lamp goes where the model allows, wherever the laps pause and jump on
   var game = Game.new(seed), spectator = Spectator {}
   for pauses in laps {
     game.steer(:stop)
-    for (hopping, waiting, jumps) in pauses.first_items(3) {
-      for _ in 0..hopping % 48 {
-        game.hop_by_way_of_lamp()
-        spectator.watch_tick(edit game)
+    for (rushing, waiting, jumps) in pauses.first_items(3) {
+      for _ in 0..rushing % 48 {
+        spectator.watch_tick(edit game, bot.rush_by_way_of_lamp(game))
       }
 
       game.steer(:stop)
@@ -268,22 +255,22 @@ test "each lamp goes where the model allows, wherever the laps pause and jump on
     }
 
     while game.phase is :climbing {
-      game.hop_by_way_of_lamp()
-      spectator.watch_tick(edit game)
+      spectator.watch_tick(edit game, bot.rush_by_way_of_lamp(game))
     }
   }
 
   expect not game.ghosts.is_empty()
 }
 
-// Waits, hops to the top step and runs along it, so that the head is low enough for the next lamp.
+// Waits, rushes to the top step and runs along it, so that the head is low enough for the next
+// lamp.
 fn watch_late_lap(seed: Int, waiting_ticks: Size) -> Game {
   var game = Game.new(seed), spectator = Spectator {}
   game.steer(:stop)
   for _ in 0..waiting_ticks { spectator.watch_tick(edit game) }
   while game.phase is :climbing {
-    if game.climber.spot.x <= 480 { game.hop_by_way_of_lamp() }
-    spectator.watch_tick(edit game)
+    moves = if game.climber.spot.x <= 480 { bot.rush_by_way_of_lamp(game) } else { [] }
+    spectator.watch_tick(edit game, moves)
   }
 
   game
@@ -310,8 +297,8 @@ test "a real game can leave a lamp no other step, and it still rises and can be 
 
 test "no keys can disturb a ghost" (keys: List<(Move, u8)>) {
   var game = Game.new(1)
-  game.hop_to_top(waiting_ticks: 10)
-  game.hop_to_top(waiting_ticks: 30)
+  game.rush_to_top(waiting_ticks: 10)
+  game.rush_to_top(waiting_ticks: 30)
   var spectator = Spectator { laps: game.ghosts.map(ghost => ghost.path) }
   expect spectator.laps.size == 2
   for (move, ticks) in keys {
@@ -321,15 +308,13 @@ test "no keys can disturb a ghost" (keys: List<(Move, u8)>) {
 }
 
 test "the fifth lamp is out of reach without the ghosts" {
-  var game = Game.new(1)
-  for _ in 0..4 { expect bot.play_lap(edit game) }
+  var game = bot.game_after(4)
   game.ghosts = []
-  expect bot.plan_lap(game) is none
+  expect bot.find_plan(game) is none
 }
 
 test "the procession replays every lap together, the lost one too, and then begins again" {
-  var game = Game.new(1)
-  for _ in 0..3 { expect bot.play_lap(edit game) }
+  var game = bot.game_after(3)
   game.steer(:right)
   var lost_lap: List<Spot> = [game.climber.spot]
   while game.phase is :climbing {
@@ -358,7 +343,7 @@ fn Game.expect_same_as(self, other: Game) {
 
 test "a rewind to any tick of a lost lap gives back the whole game as it was just after that tick" {
   var game = Game.new(1)
-  for _ in 0..each(0, 1) { game.hop_to_top() }
+  for _ in 0..each(0, 1) { game.rush_to_top() }
 
   // The climber hops up the stair, by way of the lamp, and turns back short of the door.
   var games = List<Game>()
@@ -382,7 +367,7 @@ test "a rewind to any tick of a lost lap gives back the whole game as it was jus
 test "a seed's lamps stay where players know them, if no lap ends on the timer's last tick" {
   var game = Game.new(7), places = List<Int>()
   for _ in 0..8 {
-    expect bot.play_lap(edit game)
+    bot.win_laps(edit game, 1)
     places.push(game.lamp.spot.x)
   }
 

@@ -1,6 +1,6 @@
 // These tests read the pixels back from a frame, and set them beside what the game has recorded.
 // They have their own shapes, colors and numbers.
-import ./bot
+import ./bot { game_after }
 import ./climber { Move }
 import ./lamp { Lamp }
 
@@ -109,29 +109,15 @@ fn lap_figures(game: Game, tick: Size) -> Map<Place, Color> {
   figures
 }
 
-fn game_after(laps: Size) -> Game {
-  var game = Game.new(1)
-  for lap in 1..=laps {
-    if not bot.play_lap(edit game) { panic("the bot can't win lap {lap}") }
-  }
-
-  game
-}
-
 test "on each tick of a lap, every ghost, the lamp and the climber are drawn where they are" {
-  var game = game_after(each(0, 1, 4, 12)), tick = 0
-  for moves in bot.plan_lap(game) else panic("the bot is stuck") {
-    for move in moves { game.steer(move) }
-    for _ in 0..bot.ticks_per_turn {
-      if game.phase is :climbing {
-        shot = Shot.of(game)
-        expect shot.figures() == lap_figures(game, tick)
-        expect shot.places_of('▾') == [cell_over(game.trail[tick])]
-      }
-
-      game.advance()
-      tick += 1
-    }
+  var game = game_after(each(0, 1, 4, 12))
+  for tick, moves in bot.plan_lap(game) {
+    // The first move takes the title away.
+    bot.play(edit game, moves, ticks: 0)
+    shot = Shot.of(game)
+    expect shot.figures() == lap_figures(game, tick)
+    expect shot.places_of('▾') == [cell_over(game.trail[tick])]
+    game.advance()
   }
 }
 
@@ -240,7 +226,7 @@ test "a number of two digits shows whole or not at all, whatever passes or cuts 
 
 test "a small screen shows a part of the same scene, with the climber and room for a jump" {
   var game = game_after(7)
-  for moves in bot.plan_lap(game) else panic("the bot is stuck") {
+  for moves in bot.plan_lap(game) {
     shot = Shot.of(game, (30, 10))
     [(x, y)] = shot.places_of('▾') else panic("the climber is out of view")
     (whole_x, whole_y) = cell_over(game.climber.spot)
@@ -251,8 +237,7 @@ test "a small screen shows a part of the same scene, with the climber and room f
     }
 
     expect shot.figures() == in_view and y + 6 < 20
-    for move in moves { game.steer(move) }
-    for _ in 0..bot.ticks_per_turn { game.advance() }
+    bot.play(edit game, moves)
   }
 }
 
@@ -274,7 +259,7 @@ test "the procession shows every lap and every lamp on each tick, and then begin
   var game = Game.new(1)
   var lamps: List<Lamp> = [game.lamp]
   for _ in 0..laps {
-    expect bot.play_lap(edit game)
+    bot.win_laps(edit game, 1)
     lamps.push(game.lamp)
   }
 
@@ -365,8 +350,7 @@ test "a lamp that's off to one side and below the screen has its arrow in the bo
   var game = Game.new(1)
   for _ in 1..8 {
     for (move, ticks) in [(Move.right, 18), (:jump, 3), (:stop, 16)] {
-      game.steer(move)
-      for _ in 0..ticks { game.advance() }
+      bot.play(edit game, [move], ticks)
     }
   }
 
@@ -412,8 +396,7 @@ test "the shadow doesn't hide the arrow to the eleventh lamp, on a terminal of 8
 
 test "on a small screen, the procession keeps its highest walker in view" {
   var game = game_after(1)
-  game.steer(:stop)
-  while game.phase is :climbing { game.advance() }
+  bot.lose_lap(edit game)
 
   // The lost lap stays by the first step, and the ghost is at the door.
   for _ in 1..game.ghosts[0].path.size { game.advance() }
@@ -458,8 +441,7 @@ fn check_procession_arrows(game: Game, columns: Int, rows: Int) -> List<(Bool, B
 // Lets the timer win, and checks each tick of the procession on screens of several sizes.
 fn check_procession(take game: Game) -> Set<(Bool, Bool)> {
   var sharings = Set<(Bool, Bool)>()
-  game.steer(:stop)
-  while game.phase is :climbing { game.advance() }
+  bot.lose_lap(edit game)
   for _ in 0..=400 {
     for (columns, rows) in [(80, 2), (80, 7), (30, 13), (80, 21)] {
       sharings.extend(check_procession_arrows(game, columns, rows))
@@ -477,30 +459,21 @@ test "on each tick of a procession, every lamp above the screen has an arrow in 
 
 test "a lit arrow shows over the unlit one of a later lamp in the same column" {
   // The third lamp is in the first one's column, and is never taken.
-  var game = Game.new(9)
-  for _ in 0..2 { expect bot.play_lap(edit game) }
-  expect check_procession(game).has((true, false))
+  expect check_procession(game_after(2, seed: 9)).has((true, false))
 }
 
 test "a lit arrow shows over the unlit one of an earlier lamp in the same column" {
   // The first lap takes its lamp late. The third lamp is in the same column, and is taken early.
   var game = Game.new(222)
-  game.steer(:stop)
-  for _ in 0..240 { game.advance() }
-  while game.phase is :climbing {
-    game.steer(:right)
-    game.steer(:jump)
-    game.advance()
-  }
-
-  for _ in 0..2 { expect bot.play_lap(edit game) }
+  bot.play(edit game, [:stop], 240)
+  while game.phase is :climbing { bot.play(edit game, [:right, :jump]) }
+  bot.win_laps(edit game, 2)
   expect check_procession(game).has((false, true))
 }
 
 test "the procession has no arrows to the side" {
   var game = game_after(1)
-  game.steer(:stop)
-  while game.phase is :climbing { game.advance() }
+  bot.lose_lap(edit game)
   for _ in 0..game.ghosts[0].path.size {
     expect Shot.of(game, (10, 21)).arrows().is_empty()
     game.advance()
@@ -523,20 +496,18 @@ test "each tick of a lost lap looks as it did then, on a screen that scrolls and
   expect Shot.of_frame(frame_of(game, (80, 40), 400)).figures() == lap_figures(game, 400)
 }
 
-// Follows the bot for some turns of this lap, or until it has the lamp.
-fn set_off(edit game: Game, turns: Size) {
-  plan = bot.plan_lap(game) else panic("the bot is stuck")
-  for moves in plan.first_items(turns) {
-    if game.taken_at is not none { return }
-    for move in moves { game.steer(move) }
-    for _ in 0..bot.ticks_per_turn { game.advance() }
+// Follows the bot for some ticks of this lap, or until it has the lamp.
+fn set_off(edit game: Game, ticks: Size) {
+  plan = bot.plan_lap(game)
+  for moves in plan.first_items(ticks) {
+    if game.taken_at is none { bot.play(edit game, moves) }
   }
 }
 
 test "on a future tick the ghosts have moved on, and the climber, the lamp and the door haven't" {
-  (turns, has_lamp) = each((0, false), (5, false), (100, true))
+  (ticks, has_lamp) = each((0, false), (20, false), (400, true))
   var game = game_after(4)
-  set_off(edit game, turns)
+  set_off(edit game, ticks)
   expect game.ghosts.size == 4 and (game.taken_at is not none) == has_lamp
 
   (x, y) = cell_over(game.climber.spot)
@@ -558,7 +529,7 @@ test "on a future tick the ghosts have moved on, and the climber, the lamp and t
 test "with no ghosts, every future tick looks just like the present, down to the lamp's glow" {
   size = each((80, 21), (30, 8))
   var game = Game.new(1)
-  set_off(edit game, 5)
+  set_off(edit game, 20)
   now = frame_of(game, size).runs()
   for tick in game.tick()..=400 { expect frame_of(game, size, tick).runs() == now }
 }
@@ -576,7 +547,7 @@ test "in the future a small screen follows the lamp's ghost, and the climber onc
     expect shot.figures().values().has(:numbered(palette[0])) or ghost.x < 24
   }
 
-  set_off(edit game, 100)
+  set_off(edit game, 400)
   for tick in game.tick()..=400 {
     expect Shot.of_frame(frame_of(game, (30, 8), tick)).places_of('▾')
       == Shot.of(game, (30, 8)).places_of('▾')

@@ -23,6 +23,38 @@ fn Player.press(edit self, keys: Str, ticks: Size) {
   }
 }
 
+// Like `press`, but it goes straight to the app and draws nothing, which is much quicker.
+fn Player.play(edit self, moves: [Move], ticks: Size = 1) {
+  for move in moves { @app.steer(move) }
+  for _ in 0..ticks { @app.advance() }
+}
+
+// Has the bot win some laps, and rests after each.
+fn Player.win_laps(edit self, laps: Size) {
+  before = @app.game.ghosts.size
+  for _ in 0..laps {
+    for moves in bot.plan_lap(@app.game) { @play(moves) }
+    @rest()
+  }
+
+  expect @app.game.ghosts.size == before + laps
+}
+
+// Waits out the rest after a lap, in which keys are ignored.
+fn Player.rest(edit self) { @press("", 15) }
+
+table key_for(move: Move) -> Str {
+  :left  => "a"
+  :right => "d"
+  :stop  => "s"
+  :jump  => " "
+}
+
+// Types the key for each move, and lets one tick pass.
+fn Player.type_moves(edit self, moves: [Move]) {
+  @press(moves.map(move => key_for(move)).join(""), 1)
+}
+
 test "the arrows and the letters both steer" {
   (left, right, stop) = each(("\x1b[D", "\x1b[C", "\x1b[B"), ("a", "d", "s"))
   var player = Player.new()
@@ -42,7 +74,7 @@ test "the climber is drawn on the first step" {
 
 test "the scene on the screen is that of the latest tick" {
   var player = Player.new()
-  expect bot.play_lap(edit player.app.game)
+  player.win_laps(1)
   for _ in 0..30 {
     player.press("d ", 1)
     var frame = tui.Frame.new((80, 21))
@@ -86,7 +118,7 @@ test "the timer wins after exactly 20 seconds, whatever keys are pressed meanwhi
 
 test "when the timer wins, the procession moves, and r starts afresh but keeps the best score" {
   var player = Player.new()
-  for _ in 0..2 { expect bot.play_lap(edit player.app.game) }
+  player.win_laps(2)
   player.press("sr", 400)
   first_frame = player.screen()
   expect first_frame.contains("The timer wins. You finished 2 laps, and your best is 2.")
@@ -163,7 +195,7 @@ test "at 36 columns an arrow on the lamp's row points to it, until any of it is 
 
 test "the hint counts down to the moment when its ghost is under the lamp" {
   var player = Player.new()
-  expect bot.play_lap(edit player.app.game)
+  player.win_laps(1)
   :head(0, tick) = player.app.game.lamp.perch else panic("there's only one ghost")
   player.press("s", tick - 2)
   expect player.screen().contains("Ghost 1 will be under the lamp in  0.1s.")
@@ -183,7 +215,7 @@ test "the countdown stays at zero while its ghost stands under the lamp" {
   player.hop_to(120)
   player.press("s", 160)
   player.hop_to(600)
-  player.press("", 15)
+  player.rest()
   player.press("s", each(60, 140))
   expect player.app.game.ghosts[0].at(player.app.game.tick()) == Spot { x: 120, y: 16 }
   expect player.app.game.lamp.spot == Spot { x: 120, y: 80 }
@@ -194,7 +226,7 @@ test "the hint doesn't promise a ghost that the timer will beat" {
   var player = Player.new()
   player.press("s", 200)
   player.hop_to(600)
-  player.press("", 15)
+  player.rest()
   player.press("s", 360)
   expect player.screen().lines()[1].trim() == "Ghost 1 won't be under the lamp again in time."
 }
@@ -233,7 +265,7 @@ test "the countdown leaves out a ghost that comes round too late for a run to th
 test "a ghost that stands under the lamp counts only while a run would still reach the door" {
   var player = Player.new(seed: 7)
   player.hop_with_pauses([(20, 5)])
-  player.press("", 15)
+  player.rest()
   expect player.app.game.lamp.spot.x == 160
   expect [281, 381].all(tick => player.app.game.ghosts[0].at(tick).x == 160)
   player.expect_hints([
@@ -244,13 +276,6 @@ test "a ghost that stands under the lamp counts only while a run would still rea
   ])
 }
 
-// Hops for one tick toward the lamp, or toward the door once it's taken.
-fn Player.hop_by_way_of_lamp(edit self) {
-  game = @app.game
-  is_past_lamp = game.taken_at is none and game.climber.spot.x > game.lamp.spot.x
-  @press(if is_past_lamp { "a " } else { "d " }, 1)
-}
-
 // Lap 1 stands under its lamp for nine seconds, and lap 2 jumps on the spot on its head. Lap 2's
 // lamp is over another step, so lap 3's can come back here.
 fn Player.jump_on_a_ghost(edit self) {
@@ -259,14 +284,14 @@ fn Player.jump_on_a_ghost(edit self) {
   @hop_to(x)
   @press("s", 180)
   @hop_to(600)
-  @press("", 15)
+  @rest()
   @press("s", 20)
   while @app.game.climber.spot != head and @app.game.phase is :climbing {
     @press(if @app.game.climber.spot.x < x { "d " } else { "s" }, 1)
   }
 
   for _ in 0..5 { @press("s ", 20) }
-  while @app.game.phase is :climbing { @hop_by_way_of_lamp() }
+  while @app.game.phase is :climbing { @type_moves(bot.rush_by_way_of_lamp(@app.game)) }
   expect @app.game.ghosts.size == 2
 }
 
@@ -335,14 +360,14 @@ test "the hint says when its ghost is next under the lamp, however that lap dawd
 
 test "the hint is right about a lamp that only a jumping ghost gets near" {
   var player = Player.new((60, 4))
-  for _ in 0..each(3, 6) { expect bot.play_lap(edit player.app.game) }
+  player.win_laps(each(3, 6))
   player.check_hints()
 }
 
 test "the hint names the ghost that the lamp was hung for" {
   var player = Player.new(), named = Set<Size>()
   for _ in 0..6 {
-    expect bot.play_lap(edit player.app.game)
+    player.win_laps(1)
     :head(index, _) = player.app.game.lamp.perch else panic("only the first lamp is over a step")
     expect player.screen().contains("Ghost {index + 1} will be under the lamp")
     named.add(index)
@@ -353,7 +378,7 @@ test "the hint names the ghost that the lamp was hung for" {
 
 test "ghost 10 isn't called 0 while lap 11 waits, nor 1 on a status line that's cut short" {
   var player = Player.new()
-  for _ in 0..10 { expect bot.play_lap(edit player.app.game) }
+  player.win_laps(10)
   expect player.screen().contains("Ghost 10 will") and not player.screen().contains("▾0")
 
   for columns in 0..=12 {
@@ -366,7 +391,7 @@ test "ghost 10 isn't called 0 while lap 11 waits, nor 1 on a status line that's 
 test "a game can be drawn to its end on a screen of any size" {
   var player = Player.new(each((0, 0), (1, 1), (2, 4), (40, 12), (71, 24), (300, 90)))
   player.press("", 1)
-  for _ in 0..2 { expect bot.play_lap(edit player.app.game) }
+  player.win_laps(2)
   player.press("d ", 10)
   for _ in 0..385 { player.app.game.advance() }
   player.press("", 10)
@@ -375,10 +400,9 @@ test "a game can be drawn to its end on a screen of any size" {
 
 test "a small screen follows the climber, however high and far" {
   var player = Player.new((30, 12))
-  for _ in 0..7 { expect bot.play_lap(edit player.app.game) }
-  for moves in bot.plan_lap(player.app.game) else panic("the bot is stuck") {
-    for move in moves { player.app.game.steer(move) }
-    for _ in 0..bot.ticks_per_turn { player.app.game.advance() }
+  player.win_laps(7)
+  for moves in bot.plan_lap(player.app.game) {
+    player.play(moves)
     expect player.screen().contains("▾")
   }
 }
@@ -422,7 +446,7 @@ fn Player.hop_until(edit self, end: Size) {
 fn Player.on_lap_two(size: (Int, Int) = (80, 24)) -> Player {
   var player = Player.new(size, seed: 7)
   player.hop_until(140)
-  player.press("", 15)
+  player.rest()
   player
 }
 
@@ -509,7 +533,7 @@ test "each past tick has the timer, the hint and the scene that it had then" {
   var player = Player.on_lap_two(), screens = List<Text>()
   while player.app.game.climber.spot.x < 500 {
     screens.push(player.screen())
-    player.hop_by_way_of_lamp()
+    player.type_moves(bot.rush_by_way_of_lamp(player.app.game))
   }
 
   expect screens[0].contains("Ghost 1 will") and player.screen().contains("The door is open!")
@@ -524,7 +548,7 @@ test "each past tick has the timer, the hint and the scene that it had then" {
 
 test "looking ahead brings a high lamp and its ghost into view" {
   var player = Player.new(seed: 7)
-  for _ in 0..10 { expect bot.play_lap(edit player.app.game) }
+  player.win_laps(10)
   waiting = player.screen()
   expect waiting.contains("▲") and not waiting.contains("▀▀▀)")
 
@@ -579,7 +603,7 @@ test "the hourglass opens on a lost lap, and closes on the procession where it w
 
 test "the time at the start of a short status line doesn't cut ghost 10 to 1" {
   var player = Player.new()
-  for _ in 0..10 { expect bot.play_lap(edit player.app.game) }
+  player.win_laps(10)
   (keys, lead) = each(("z", "Now  "), ("zd", "0.05s ahead  "))
   player.press(keys, 0)
   for columns in 1..=30 {
@@ -646,10 +670,10 @@ test "at any width the countdown says as much as fits, and shows no part of a nu
     player.hop_to(600)
     expect not player.hint_at(80).contains("in  ")
   } else {
-    for _ in 0..laps { expect bot.play_lap(edit player.app.game) }
+    player.win_laps(laps)
   }
 
-  player.press("", 15)
+  player.rest()
   expect player.hint_at(80).starts_with("Ghost {laps} will")
   player.check_every_width()
   player.press("s", 20)
@@ -714,12 +738,11 @@ test "what's rewound is in no ghost and hangs no lamp, and a lap with no rewind 
   expect player.line(0).starts_with("Lap 2  20.0s  Rewinds 2")
 
   for lap in 3..=4 {
-    player.press("", 15)
-    plan = bot.plan_lap(player.app.game) else panic("the bot is stuck")
-    for turn in plan {
-      player.press("zawz", 0)
-      for move in turn { player.app.steer(move) }
-      player.press("", bot.ticks_per_turn)
+    player.rest()
+    for moves in bot.plan_lap(player.app.game) {
+      // After a look, the clock waits for a move.
+      if not moves.is_empty() { player.press("zawz", 0) }
+      player.type_moves(moves)
     }
 
     expect player.line(0).starts_with("Lap {lap}  20.0s  Rewinds 3")
@@ -846,6 +869,10 @@ table Button | bytes: Str | move: Move? | look: Int {
   r          | "r"        | none        | 0
 }
 
+fn button_for(move: Move) -> Button {
+  Button.all.first_where(button => button.bytes == key_for(move)) else panic("it has no button")
+}
+
 fn Diary.press(edit self, button: Button) {
   present = @tick_ends.size - 1
   if @shown is some(shown) {
@@ -917,17 +944,14 @@ fn Twins.compare(self) {
 }
 
 // Keys that are pressed at random seldom finish a lap or rewind one, so some steps do that whole.
-type Step = press(Button) | wait(u8) | hop(u8) | rewind(u8) | lose
+type Step = press(Button) | wait(u8) | rush(u8) | rewind(u8) | lose
 
 fn Twins.take_step(edit self, step: Step) {
   match step {
     :press(button) => @press(button)
     :wait(ticks) => @wait(ticks % 32)
-    :hop(hops) => for _ in 0..=hops % 32 {
-      game = @diary.game
-      is_past_lamp = game.taken_at is none and game.climber.spot.x > game.lamp.spot.x
-      @press(if is_past_lamp { :left } else { :right })
-      @press(:space)
+    :rush(turns) => for _ in 0..=turns % 32 {
+      for move in bot.rush_by_way_of_lamp(@diary.game) { @press(button_for(move)) }
       @wait(8)
     }
     :rewind(back) => {
@@ -964,7 +988,7 @@ test "with a kept seed, the same moves get the same lamps, whatever the games be
   for steps in games {
     for step in steps.first_items(8) { twins.take_step(step) }
     if twins.diary.shown is not none { twins.press(:z) }
-    for step in [Step.wait(15), :lose, :press(:r), :hop(31)] { twins.take_step(step) }
+    for step in [Step.wait(15), :lose, :press(:r), :rush(31)] { twins.take_step(step) }
     expect not twins.player.app.game.ghosts.is_empty()
   }
 }
@@ -972,15 +996,15 @@ test "with a kept seed, the same moves get the same lamps, whatever the games be
 test "the model agrees over several laps, with rewinds among ghosts and out of a procession" {
   var twins = Twins.new(7)
   for laps in 1..=2 {
-    for step in [Step.wait(15), :hop(8), :rewind(5)] { twins.take_step(step) }
+    for step in [Step.wait(15), :rush(8), :rewind(5)] { twins.take_step(step) }
     for _ in 0..50 {
-      if twins.diary.game.ghosts.size < laps { twins.take_step(:hop(0)) }
+      if twins.diary.game.ghosts.size < laps { twins.take_step(:rush(0)) }
     }
 
     expect twins.diary.game.ghosts.size == laps and twins.diary.rewinds == 3 - laps
   }
 
-  for step in [Step.wait(15), :hop(5), :lose, :rewind(31), :lose] { twins.take_step(step) }
+  for step in [Step.wait(15), :rush(5), :lose, :rewind(31), :lose] { twins.take_step(step) }
   expect twins.diary.game.phase is :over and twins.diary.rewinds == 0
 }
 
@@ -1073,7 +1097,7 @@ test "a lamp may go back to the step of the one before last" {
   var player = Player.new((20, 4), seed: 7)
   player.hop_with_pauses([(20, 1)])
   expect player.app.game.lamp.spot.x == 20 * 8
-  player.press("", 15)
+  player.rest()
   player.press(down_key, 60)
   for end in [100, 160] {
     player.hop_on_until(end)
@@ -1113,7 +1137,7 @@ test "with --seed 7 the fourth game is the first again, and the best score outla
 
   player.hop_until(140)
   expect player.app.game.lamp.spot.x == 212
-  player.press("", 15)
+  player.rest()
   player.press(down_key, 400)
   player.press("r" + down_key, 400)
   expect player.line(0) == "The timer wins. You finished 0 laps, and your best is 1."
@@ -1150,7 +1174,7 @@ test "in the procession a lamp that's above the screen has an arrow, which light
   var player = Player.new((80, 10), seed: 7)
   expect player.top_arrows() == [(44, lit)]
   player.hop_until(140)
-  player.press("", 15)
+  player.rest()
   expect player.top_arrows() == [(31, lit)]
 
   player.press(down_key, 400)
