@@ -1,68 +1,15 @@
-// A Session runs the view with no terminal.
 import ./bot
+import ./player { KeyPress, Player, down_key, enter_key, key_for, left_key, right_key, up_key }
 import ./stair { Spot }
 
-type Player { app: App, session: ui.Session }
-
-fn Player.new(size: (Int, Int) = (80, 24), seed: Int = 1, keeps_seed: Bool = false) -> Player {
-  Player { app: App.new(seed, keeps_seed), session: ui.Session.new(size) }
-}
-
-fn Player.screen(edit self) -> Text {
-  frame = @session.render((edit provider) => with ui.View = edit provider { show(edit @app) })
-  frame.text()
-}
-
-// Types the keys, and then lets some ticks pass.
-fn Player.press(edit self, keys: Str, ticks: Size) {
-  @session.send_keys(keys)
-  _ = @screen()
-  for _ in 0..ticks {
-    @session.advance(tick_length)
-    _ = @screen()
-  }
-}
-
-// Like `press`, but it goes straight to the app and draws nothing, which is much quicker.
-fn Player.play(edit self, moves: [Move], ticks: Size = 1) {
-  for move in moves { @app.steer(move) }
-  for _ in 0..ticks { @app.advance() }
-}
-
-// Has the bot win some laps, and rests after each.
-fn Player.win_laps(edit self, laps: Size) {
-  before = @app.game.ghosts.size
-  for _ in 0..laps {
-    for moves in bot.plan_lap(@app.game) { @play(moves) }
-    @rest()
-  }
-
-  expect @app.game.ghosts.size == before + laps
-}
-
-// Waits out the rest after a lap, in which keys are ignored.
-fn Player.rest(edit self) { @press("", 15) }
-
-table key_for(move: Move) -> Str {
-  :left  => "a"
-  :right => "d"
-  :stop  => "s"
-  :jump  => " "
-}
-
-// Types the key for each move, and lets one tick pass.
-fn Player.type_moves(edit self, moves: [Move]) {
-  @press(moves.map(move => key_for(move)).join(""), 1)
-}
-
 test "the arrows and the letters both steer" {
-  (left, right, stop) = each(("\x1b[D", "\x1b[C", "\x1b[B"), ("a", "d", "s"))
+  (left, right, stop) = each((left_key, right_key, down_key), ("a", "d", "s"))
   var player = Player.new()
   player.press(right, 5)
   player.press(left, 2)
   player.press(stop, 2)
   expect player.app.game.climber.spot == Spot { x: 12, y: 0 }
-  player.press(each(" ", "w", "\x1b[A"), 1)
+  player.press(each(" ", "w", up_key), 1)
   expect player.app.game.climber.spot == Spot { x: 12, y: 9 }
 }
 
@@ -91,16 +38,6 @@ test "the timer counts down from the first key" {
   expect player.screen().contains("Lap 1  18.5s  Rewinds 3  {"━".repeat(37)}···")
 }
 
-// These keys can't finish a lap, since none of them runs to the right.
-table KeyPress | bytes: Str {
-  left         | "a"
-  stop         | "s"
-  jump         | " "
-  again        | "r"
-  several      | "a r s"
-  unused       | "x\r\t"
-}
-
 test "the timer wins after exactly 20 seconds, whatever keys are pressed meanwhile" (
   keys: List<KeyPress>,
 ) {
@@ -108,9 +45,7 @@ test "the timer wins after exactly 20 seconds, whatever keys are pressed meanwhi
   player.press("s", 0)
   for tick in 0..400 {
     expect player.app.game.phase is :climbing and player.app.game.tick() == tick
-    player.press(keys.get(tick)?.bytes else "", 0)
-    player.session.advance(50ms)
-    _ = player.screen()
+    player.press(keys.get(tick)?.bytes else "", 1)
   }
 
   expect player.screen().contains("The timer wins. You finished 0 laps")
@@ -204,17 +139,11 @@ test "the hint counts down to the moment when its ghost is under the lamp" {
   expect player.app.game.ghosts[0].at(player.app.game.tick()).x == player.app.game.lamp.spot.x
 }
 
-// Hops to the right until the climber is at `x`, or the lap has ended.
-fn Player.hop_to(edit self, x: Int) {
-  @press("d ", 1)
-  while @app.game.phase is :climbing and @app.game.climber.spot.x < x { @press("d ", 1) }
-}
-
 test "the countdown stays at zero while its ghost stands under the lamp" {
   var player = Player.new()
-  player.hop_to(120)
+  player.rush_to(120)
   player.press("s", 160)
-  player.hop_to(600)
+  player.rush_until_lap_ends()
   player.rest()
   player.press("s", each(60, 140))
   expect player.app.game.ghosts[0].at(player.app.game.tick()) == Spot { x: 120, y: 16 }
@@ -225,7 +154,7 @@ test "the countdown stays at zero while its ghost stands under the lamp" {
 test "the hint doesn't promise a ghost that the timer will beat" {
   var player = Player.new()
   player.press("s", 200)
-  player.hop_to(600)
+  player.rush_until_lap_ends()
   player.rest()
   player.press("s", 360)
   expect player.screen().lines()[1].trim() == "Ghost 1 won't be under the lamp again in time."
@@ -264,7 +193,7 @@ test "the countdown leaves out a ghost that comes round too late for a run to th
 
 test "a ghost that stands under the lamp counts only while a run would still reach the door" {
   var player = Player.new(seed: 7)
-  player.hop_with_pauses([(20, 5)])
+  player.finish_hopping_lap(pauses: [(20, 5)])
   player.rest()
   expect player.app.game.lamp.spot.x == 160
   expect [281, 381].all(tick => player.app.game.ghosts[0].at(tick).x == 160)
@@ -281,9 +210,9 @@ test "a ghost that stands under the lamp counts only while a run would still rea
 fn Player.jump_on_a_ghost(edit self) {
   x = @app.game.lamp.spot.x
   head = Spot { x, y: stair.floor_under(x) + 32 }
-  @hop_to(x)
+  @rush_to(x)
   @press("s", 180)
-  @hop_to(600)
+  @rush_until_lap_ends()
   @rest()
   @press("s", 20)
   while @app.game.climber.spot != head and @app.game.phase is :climbing {
@@ -298,13 +227,14 @@ fn Player.jump_on_a_ghost(edit self) {
 test "a ghost that jumps past the lamp isn't under it while its head is over the lamp's foot" {
   var player = Player.new((60, 4), seed: each(1..=24))
   player.jump_on_a_ghost()
+  player.rest()
   game = copy player.app.game
   lamp = copy game.lamp.spot
   :head(index, tick) = game.lamp.perch else panic("only the first lamp is over a step")
   expect game.lamp.height() == 11 * 8 and game.ghosts[index].at(tick).y + 32 <= lamp.y
 
   var ticks_over = 0
-  player.app.game.steer(:stop)
+  player.play([:stop], 0)
   while player.app.game.phase is :climbing {
     ghost = player.app.game.ghosts[1].at(player.app.game.tick())
     if ghost.x == lamp.x and ghost.y + 32 > lamp.y {
@@ -312,7 +242,7 @@ test "a ghost that jumps past the lamp isn't under it while its head is over the
       ticks_over += 1
     }
 
-    player.app.game.advance()
+    player.play([])
   }
 
   expect ticks_over > 0
@@ -324,13 +254,13 @@ fn Player.check_hints(edit self) {
   :head(index, _) = @app.game.lamp.perch else panic("only the first lamp is over a step")
   lamp = copy @app.game.lamp.spot
   var hints = List<Text>(), sightings = List<Bool>()
-  @app.game.steer(:stop)
+  @play([:stop], 0)
   while @app.game.phase is :climbing and @app.game.taken_at is none {
     ghost = @app.game.ghosts[index].at(@app.game.tick())
     can_reach_door = lamp.x + 4 * (400 - @app.game.tick()) >= 552
     sightings.push(ghost.x == lamp.x and 0 <= lamp.y - ghost.y - 32 <= 45 and can_reach_door)
     hints.push(@screen().lines()[1].trim())
-    @app.game.advance()
+    @play([])
   }
 
   expect hints.size == 400
@@ -351,10 +281,11 @@ test "the hint says when its ghost is next under the lamp, however that lap dawd
   dawdles: List<(KeyPress, u8)>,
 ) {
   var player = Player.new((60, 4))
-  player.hop_to(Int(place) * 2)
+  player.rush_to(Int(place) * 2)
   player.press("s", 0)
   for (key, ticks) in dawdles.first_items(6) { player.press(key.bytes, ticks % 32) }
-  player.hop_to(600)
+  player.rush_until_lap_ends()
+  player.rest()
   player.check_hints()
 }
 
@@ -382,9 +313,8 @@ test "ghost 10 isn't called 0 while lap 11 waits, nor 1 on a status line that's 
   expect player.screen().contains("Ghost 10 will") and not player.screen().contains("▾0")
 
   for columns in 0..=12 {
-    var narrow = Player { ..Player.new((columns, 4)), app: player.app }
-    status = narrow.screen().lines().get(1) else ""
-    expect status.contains("1") == (columns > 8) and status.contains("10") == (columns > 8)
+    advice = player.advice_at(columns)
+    expect advice.contains("1") == (columns > 8) and advice.contains("10") == (columns > 8)
   }
 }
 
@@ -393,7 +323,7 @@ test "a game can be drawn to its end on a screen of any size" {
   player.press("", 1)
   player.win_laps(2)
   player.press("d ", 10)
-  for _ in 0..385 { player.app.game.advance() }
+  player.play([], 385)
   player.press("", 10)
   expect player.app.game.phase is :over
 }
@@ -409,45 +339,17 @@ test "a small screen follows the climber, however high and far" {
 
 test "keys that spill over from one lap don't start the next" {
   var player = Player.new()
-  while player.app.game.phase is not :over and player.app.game.ghosts.is_empty() {
-    player.press("d ", 1)
-  }
-
+  player.rush_until_lap_ends()
   for _ in 0..15 { player.press("d ", 1) }
   expect player.screen().contains("Lap 2  20.0s") and player.app.game.phase is :ready
   player.press("d", 2)
   expect player.screen().contains("Lap 2  19.9s")
 }
 
-const left_key = "\x1b[D"
-const right_key = "\x1b[C"
-const up_key = "\x1b[A"
-const down_key = "\x1b[B"
-const enter_key = "\r"
-
-fn Player.line(edit self, row: Size) -> Text { @screen().lines()[row].trim() }
-
 // How many whole pixels along the climber is shown, on a screen of 80 columns.
 fn Player.pixels_along(edit self) -> Int {
   column = @screen().lines().filter_map(line => line.char_list().find('▾')).first()
   (column else panic("the climber is out of view")) - 5
-}
-
-// Plays the hopping lap up to this tick. It has → and Space before the first tick, and Space again
-// after every 20th. With seed 7 it takes the lamp on tick 73, and reaches the door on tick 140.
-fn Player.hop_until(edit self, end: Size) {
-  @press(right_key, 0)
-  for tick in @app.game.tick()..end {
-    @press(if tick % 20 == 0 { " " } else { "" }, 1)
-  }
-}
-
-// A player who has played the hopping lap and rested.
-fn Player.on_lap_two(size: (Int, Int) = (80, 24)) -> Player {
-  var player = Player.new(size, seed: 7)
-  player.hop_until(140)
-  player.rest()
-  player
 }
 
 test "the hourglass stops the clock and looks back, and then the clock waits for a move" {
@@ -558,9 +460,7 @@ test "looking ahead brings a high lamp and its ghost into view" {
   }
 
   :head(index, _) = player.app.game.lamp.perch else panic("only the first lamp is over a step")
-  frame =
-    player.session.render((edit provider) => with ui.View = edit provider { show(edit player.app) })
-
+  frame = player.frame()
   scene_runs = frame.runs()[2..23].flat_map(runs => runs)
   for color in [Color.numbered(220), scene.ghost_color(index)] {
     expect scene_runs.any(run => run.style.color == color and run.text.contains("▀"))
@@ -607,37 +507,30 @@ test "the time at the start of a short status line doesn't cut ghost 10 to 1" {
   (keys, lead) = each(("z", "Now  "), ("zd", "0.05s ahead  "))
   player.press(keys, 0)
   for columns in 1..=30 {
-    var narrow = Player { ..Player.new((columns, 4)), app: player.app }
-    fits = columns > lead.size + 8
-    expect narrow.line(1).contains("1") == fits and narrow.line(1).contains("Ghost 10") == fits
+    (advice, fits) = (player.advice_at(columns), columns > lead.size + 8)
+    expect advice.contains("1") == fits and advice.contains("Ghost 10") == fits
   }
-}
-
-// The second line, as a screen of this width would show it.
-fn Player.hint_at(self, columns: Size) -> Text {
-  var narrow = Player { ..Player.new((columns, 4)), app: @app }
-  narrow.line(1)
 }
 
 test "a countdown that doesn't fit has a short form, which keeps its time" {
   var player = Player.on_lap_two()
-  expect player.hint_at(40) == "Ghost 1 will be under the lamp in  2.7s."
-  for columns in [39, 36, 17] { expect player.hint_at(columns) == "Ghost 1 in  2.7s." }
-  expect player.hint_at(14) == "Ghost 1 in …"
+  expect player.advice_at(40) == "Ghost 1 will be under the lamp in  2.7s."
+  for columns in [39, 36, 17] { expect player.advice_at(columns) == "Ghost 1 in  2.7s." }
+  expect player.advice_at(14) == "Ghost 1 in …"
 
   player.press("z" + up_key, 0)
-  expect player.hint_at(53) == "1.00s ahead  Ghost 1 will be under the lamp in  1.7s."
+  expect player.advice_at(53) == "1.00s ahead  Ghost 1 will be under the lamp in  1.7s."
   for columns in [52, 50, 30] {
-    expect player.hint_at(columns) == "1.00s ahead  Ghost 1 in  1.7s."
+    expect player.advice_at(columns) == "1.00s ahead  Ghost 1 in  1.7s."
   }
 
   player.press(up_key.repeat(9), 0)
-  expect player.hint_at(36) == "10.00s ahead  Ghost 1 is too late."
+  expect player.advice_at(36) == "10.00s ahead  Ghost 1 is too late."
 }
 
 // Sets the countdown on a screen of each width beside the one on a wide screen.
 fn Player.check_every_width(self) {
-  whole = @hint_at(80)
+  whole = @advice_at(80)
   (lead, some(rest)) = whole.cut_text("Ghost ") else panic("there's no countdown")
   number = rest.cut(' ').0
   time = rest.cut_text("lamp in ").1?.trim_suffix(".")
@@ -645,7 +538,7 @@ fn Player.check_every_width(self) {
     + if time is some(padded) { "in {padded}." } else { "is too late." }
 
   for columns in 1..=70 {
-    line = @hint_at(columns)
+    line = @advice_at(columns)
     if whole.size <= columns {
       expect line == whole
     } else if short.size <= columns {
@@ -667,14 +560,14 @@ test "at any width the countdown says as much as fits, and shows no part of a nu
   if laps == 1 {
     // This ghost is slow, so its countdown begins at over ten seconds.
     player.press("s", 220)
-    player.hop_to(600)
-    expect not player.hint_at(80).contains("in  ")
+    player.rush_until_lap_ends()
+    expect not player.advice_at(80).contains("in  ")
   } else {
     player.win_laps(laps)
   }
 
   player.rest()
-  expect player.hint_at(80).starts_with("Ghost {laps} will")
+  expect player.advice_at(80).starts_with("Ghost {laps} will")
   player.check_every_width()
   player.press("s", 20)
   player.check_every_width()
@@ -684,14 +577,9 @@ test "at any width the countdown says as much as fits, and shows no part of a nu
     player.press("w", 0)
   }
 
-  expect player.hint_at(80).contains("won't")
+  expect player.advice_at(80).contains("won't")
   player.press("zs", 379)
   player.check_every_width()
-}
-
-fn Player.rewind_to(edit self, tick: Size) {
-  back = @app.game.tick() - tick
-  @press("z" + down_key.repeat(back / 20) + left_key.repeat(back % 20) + enter_key, 0)
 }
 
 test "a rewind hangs in the air until a move, and keeps a jump key that was waiting by then" {
@@ -926,11 +814,8 @@ fn Twins.press(edit self, button: Button) {
 }
 
 fn Twins.wait(edit self, ticks: Size) {
-  for _ in 0..ticks {
-    @player.app.advance()
-    @diary.advance()
-  }
-
+  @player.play([], ticks)
+  for _ in 0..ticks { @diary.advance() }
   @compare()
 }
 
@@ -1014,27 +899,6 @@ const fifth_step_seeds: List<Int> = [1, 3, 7, 14, 15, 17, 18, 20]
 // Which step the lamp is over, counting from 1.
 fn Player.lamp_step(self) -> Int { (@app.game.lamp.spot.x + 23) / 72 + 1 }
 
-// Goes on with the hopping lap, whose hops take 20 ticks and 10 pixels, until this tick.
-fn Player.hop_on_until(edit self, end: Size) {
-  @press(right_key, 0)
-  while @app.game.tick() < end and @app.game.phase is :climbing {
-    ticks = min(end - @app.game.tick(), 20)
-    @press(" ", ticks)
-  }
-}
-
-// Plays the rest of the hopping lap, with a pause of some seconds at each of these pixels.
-fn Player.hop_with_pauses(edit self, pauses: [(Int, Size)]) {
-  for (pixels, seconds) in pauses {
-    @hop_on_until(@app.game.tick() + 2 * pixels - @app.game.climber.spot.x / 4)
-    expect @app.game.climber.spot.x == 8 * pixels
-    @press(down_key, 20 * seconds)
-  }
-
-  @hop_on_until(400)
-  expect @app.game.phase is :ready
-}
-
 test "after the hopping lap the lamp has moved on, with its ghost, its shadow and its countdown" {
   var player = Player.on_lap_two()
   lamp = copy player.app.game.lamp
@@ -1071,13 +935,13 @@ test "the hopping lap sends the lamp from the fifth step to others, which the se
 
 test "a short pause on another step gets the lamp, and a long one on the same step doesn't" {
   var player = Player.new((20, 4), seed: fifth_step_seeds[each(0..8)])
-  player.hop_with_pauses([(20, 1), (40, 5)])
+  player.finish_hopping_lap(pauses: [(20, 1), (40, 5)])
   expect player.app.game.lamp.spot.x == 20 * 8
 }
 
 test "with a pause only on the lamp's own step, the next goes over a place that the ghost passes" {
   var player = Player.new((20, 4), seed: 7)
-  player.hop_with_pauses([(40, 5)])
+  player.finish_hopping_lap(pauses: [(40, 5)])
   game = player.app.game
   expect player.lamp_step() != 5 and game.ghosts[0].path.any(spot => spot.x == game.lamp.spot.x)
 }
@@ -1088,23 +952,23 @@ test "a pause at 33 pixels is on the fourth step, and one at 33½ is on the fift
   player.hop_until(stop)
   player.press(down_key, 100 - stop)
   expect player.app.game.climber.spot == Spot { x, y: floor }
-  player.hop_with_pauses([])
+  player.finish_hopping_lap()
   expect player.app.game.ghosts[0].path.size - 1 == door
   expect if stop == 66 { player.app.game.lamp.spot.x == 264 } else { player.lamp_step() != 5 }
 }
 
 test "a lamp may go back to the step of the one before last" {
   var player = Player.new((20, 4), seed: 7)
-  player.hop_with_pauses([(20, 1)])
+  player.finish_hopping_lap(pauses: [(20, 1)])
   expect player.app.game.lamp.spot.x == 20 * 8
   player.rest()
   player.press(down_key, 60)
   for end in [100, 160] {
-    player.hop_on_until(end)
+    player.hop_until(end)
     player.press(down_key + " ", 20)
   }
 
-  player.hop_with_pauses([])
+  player.finish_hopping_lap()
   expect player.app.game.ghosts[1].path.size - 1 == 240
   expect player.app.game.lamp.spot == Spot { x: 40 * 8, y: 64 + 11 * 8 }
 }
@@ -1114,7 +978,7 @@ test "a pause that's rewound doesn't get the lamp" {
   player.hop_until(40)
   player.press(down_key, 100)
   player.rewind_to(40)
-  player.hop_with_pauses([(40, 5), (60, 1)])
+  player.finish_hopping_lap(pauses: [(40, 5), (60, 1)])
   expect player.app.game.lamp.spot.x == 60 * 8
 }
 
@@ -1147,7 +1011,7 @@ test "a lap that ends on the timer's last tick counts, and the next lamp isn't h
   var player = Player.new((60, 4), seed: each(149, 281, 344, 410, 469))
   first_step = player.lamp_step()
   player.press(down_key, 260)
-  player.hop_with_pauses([])
+  player.finish_hopping_lap()
   expect player.app.game.ghosts[0].path.size - 1 == 400
 
   x = player.app.game.lamp.spot.x
@@ -1157,7 +1021,7 @@ test "a lap that ends on the timer's last tick counts, and the next lamp isn't h
 
 // The column and the color of each ▲ in the scene's top row.
 fn Player.top_arrows(edit self) -> List<(Int, Color)> {
-  frame = @session.render((edit provider) => with ui.View = edit provider { show(edit @app) })
+  frame = @frame()
   var arrows = List<(Int, Color)>(), column = 0
   for run in frame.runs()[2] {
     for symbol in run.text.chars {
