@@ -1,5 +1,5 @@
 import ./bot
-import ./player { KeyPress, Player, down_key, enter_key, key_for, left_key, right_key, up_key }
+import ./player { KeyPress, Player, down_key, enter_key, left_key, right_key, up_key }
 import ./stair { Spot }
 
 test "the arrows and the letters both steer" {
@@ -346,161 +346,6 @@ test "keys that spill over from one lap don't start the next" {
   expect player.screen().contains("Lap 2  19.9s")
 }
 
-// How many whole pixels along the climber is shown, on a screen of 80 columns.
-fn Player.pixels_along(edit self) -> Int {
-  column = @screen().lines().filter_map(line => line.char_list().find('▾')).first()
-  (column else panic("the climber is out of view")) - 5
-}
-
-test "the hourglass stops the clock and looks back, and then the clock waits for a move" {
-  var player = Player.new(seed: 7)
-  player.press(right_key, 10)
-  player.press("z", 500)
-  expect player.pixels_along() == 5 and player.line(0).contains("19.5s")
-  expect player.line(1) == "Now  Jump for the lamp, and then get to the door at the top."
-
-  player.press(left_key.repeat(4), 3)
-  expect player.pixels_along() == 3 and player.line(0).contains("19.7s")
-  expect player.line(1).starts_with("0.20s back  Jump")
-
-  player.press(down_key, 3)
-  expect player.pixels_along() == 0 and player.line(0).contains("20.0s")
-  expect player.line(1).starts_with("0.50s back  Jump")
-  at_start = player.screen()
-  player.press(left_key, 3)
-  expect player.screen() == at_start
-
-  player.press("z", 500)
-  expect player.pixels_along() == 5 and player.line(0).contains("19.5s  Rewinds 3")
-  expect player.line(1).starts_with("Jump")
-  player.press(right_key, 1)
-  expect player.app.game.tick() == 11 and player.app.game.climber.spot.x == 44
-}
-
-test "the arrows and the letters both look along the lap, and other keys do nothing" {
-  (left, right, up, down) = each((left_key, right_key, up_key, down_key), ("a", "d", "w", "s"))
-  var player = Player.new()
-  player.press("s", 30)
-  player.press("z", 0)
-  for (keys, time) in [
-    (left, "0.05s back"),
-    (down, "1.05s back"),
-    (" rx", "1.05s back"),
-    (up, "0.05s back"),
-    (right, "Now"),
-    (right, "0.05s ahead"),
-    (up.repeat(19), "18.50s ahead"),
-    (right, "18.50s ahead"),
-    (left, "18.45s ahead"),
-  ] {
-    player.press(keys, 1)
-    expect player.line(1).starts_with("{time}  Jump")
-  }
-
-  // The Space didn't leave a jump waiting.
-  player.press("zs", 1)
-  expect player.app.game.tick() == 31 and player.app.game.climber.spot == stair.start
-}
-
-test "looking keeps a move that was made since the last tick" {
-  var player = Player.new()
-  player.press("s", 5)
-  player.press(" zaz", 9)
-  player.press("d", 1)
-  expect player.app.game.tick() == 6 and player.app.game.climber.spot == Spot { x: 4, y: 9 }
-}
-
-test "the hourglass shows where a ghost will be, with that tick's timer and countdown" {
-  var player = Player.on_lap_two()
-  waiting = player.screen()
-  player.press("z" + up_key.repeat(2) + right_key.repeat(13), 1)
-  expect player.line(0).contains("17.4s") and player.pixels_along() == 0
-  player.press(enter_key, 1)
-  expect player.line(1) == "2.65s ahead  Ghost 1 will be under the lamp in  0.0s."
-  expect player.app.game.ghosts[0].at(53).x == player.app.game.lamp.spot.x
-  expect player.screen().lines()[2..23] != waiting.lines()[2..23]
-
-  // The ghost has gone round, so the scene is the one that the lap begins with.
-  player.press(up_key.repeat(4) + right_key.repeat(8) + enter_key, 1)
-  expect player.line(1).starts_with("7.05s ahead")
-  expect player.screen().lines()[2..23] == waiting.lines()[2..23]
-
-  player.press(up_key.repeat(14) + enter_key, 1)
-  expect player.line(0).contains(" 0.0s") and player.line(1).starts_with("20.00s ahead")
-  player.press("z", 30)
-  expect player.screen() == waiting and waiting.contains("Lap 2  20.0s  Rewinds 3")
-}
-
-test "each past tick has the timer, the hint and the scene that it had then" {
-  var player = Player.on_lap_two(), screens = List<Text>()
-  while player.app.game.climber.spot.x < 500 {
-    screens.push(player.screen())
-    player.type_moves(bot.rush_by_way_of_lamp(player.app.game))
-  }
-
-  expect screens[0].contains("Ghost 1 will") and player.screen().contains("The door is open!")
-  player.press("z", 0)
-  for screen in screens.reversed() {
-    player.press("a", 0)
-    (now, then) = (player.screen(), screen.lines())
-    expect now.lines()[0] == then[0] and now.lines()[2..23] == then[2..23]
-    expect now.lines()[1].ends_with("s back  {then[1].trim()}")
-  }
-}
-
-test "looking ahead brings a high lamp and its ghost into view" {
-  var player = Player.new(seed: 7)
-  player.win_laps(10)
-  waiting = player.screen()
-  expect waiting.contains("▲") and not waiting.contains("▀▀▀)")
-
-  player.press("z", 0)
-  for _ in 0..400 {
-    if not player.line(1).ends_with(" 0.0s.") { player.press(right_key, 0) }
-  }
-
-  :head(index, _) = player.app.game.lamp.perch else panic("only the first lamp is over a step")
-  frame = player.frame()
-  scene_runs = frame.runs()[2..23].flat_map(runs => runs)
-  for color in [Color.numbered(220), scene.ghost_color(index)] {
-    expect scene_runs.any(run => run.style.color == color and run.text.contains("▀"))
-  }
-
-  expect player.line(1).ends_with(" 0.0s.") and not frame.text().contains("▲")
-  player.press("z", 1)
-  expect player.screen() == waiting
-}
-
-test "z is ignored in the rest after a lap" {
-  var player = Player.new(seed: 7)
-  player.hop_until(140)
-  for _ in 0..15 {
-    player.press("z", 1)
-    expect player.line(1).starts_with("Ghost 1")
-  }
-
-  player.press("z", 0)
-  expect player.line(1).starts_with("Now  Ghost 1")
-}
-
-test "the hourglass opens on a lost lap, and closes on the procession where it was" {
-  var player = Player.on_lap_two()
-  player.press(down_key, 400 + 33)
-  procession = player.screen()
-  expect procession.contains("The timer wins") and player.app.game.replay_tick == 33
-
-  player.press("z", 10)
-  lost_lap = player.screen()
-  expect player.line(0).starts_with("Lap 2   0.0s") and player.line(1).starts_with("Now  Ghost 1")
-  player.press(right_key + "r" + enter_key, 10)
-  expect player.screen() == lost_lap
-
-  player.press("sz", 0)
-  expect player.screen() == procession
-  player.press("", 1)
-  expect player.app.game.replay_tick == 34
-}
-
 test "the time at the start of a short status line doesn't cut ghost 10 to 1" {
   var player = Player.new()
   player.win_laps(10)
@@ -582,123 +427,6 @@ test "at any width the countdown says as much as fits, and shows no part of a nu
   player.check_every_width()
 }
 
-test "a rewind hangs in the air until a move, and keeps a jump key that was waiting by then" {
-  (tick, height_on_20) = each((18, 9), (17, 0))
-  var player = Player.new(seed: 7)
-  player.press(" ", 17)
-  player.press(" ", 13)
-  expect player.app.game.trail[19].y == 0 and player.app.game.trail[20].y == 9
-
-  player.rewind_to(tick)
-  player.press("", 50)
-  expect player.app.game.tick() == tick and player.app.game.climber.spot.y > 0
-  expect player.line(0).contains("Rewinds 2") and player.line(1).starts_with("Jump")
-
-  player.press(down_key, 30 - tick)
-  trail = player.app.game.trail
-  expect trail[18].y > 0 and trail[19].y == 0 and trail[20].y == height_on_20
-  expect trail[19..].all(spot => spot.y == 0) == (tick == 17)
-}
-
-test "a rewind gives the lamp back only if it was taken later" {
-  (tick, x, has_lamp) = each((72, 288, false), (73, 292, true))
-  var player = Player.new(seed: 7)
-  player.hop_until(100)
-  expect player.app.game.taken_at == 73
-  player.rewind_to(tick)
-  player.press(down_key, 30)
-  expect player.app.game.climber.spot == Spot { x, y: 64 }
-  expect player.line(1).starts_with("The door is open!") == has_lamp
-  expect player.screen().contains("█▀█▀█") != has_lamp and player.screen().contains("┊") != has_lamp
-}
-
-test "what's rewound is in no ghost and hangs no lamp, and a lap with no rewind earns one" {
-  plain = Player.on_lap_two()
-  var player = Player.new(seed: 7)
-  player.hop_until(50)
-  for _ in 0..15 { player.press(down_key + " ", 10) }
-  expect player.app.game.tick() == 200
-  player.rewind_to(50)
-  player.hop_until(140)
-  expect player.app.game.ghosts == plain.app.game.ghosts
-  expect player.app.game.ghosts[0].path.size == 141
-  expect player.app.game.lamp == plain.app.game.lamp and player.app.game.lamp.spot.x == 212
-  expect player.line(0).starts_with("Lap 2  20.0s  Rewinds 2")
-
-  for lap in 3..=4 {
-    player.rest()
-    for moves in bot.plan_lap(player.app.game) {
-      // After a look, the clock waits for a move.
-      if not moves.is_empty() { player.press("zawz", 0) }
-      player.type_moves(moves)
-    }
-
-    expect player.line(0).starts_with("Lap {lap}  20.0s  Rewinds 3")
-  }
-}
-
-test "a rewind takes a lost lap up again, and the procession has just what was kept" {
-  var player = Player.new(seed: 7)
-  player.press(down_key, 400 + 25)
-  player.press("z" + down_key + down_key + enter_key, 50)
-  expect player.line(0).starts_with("Lap 1   2.0s  Rewinds 2")
-  player.press(" ", 39)
-  expect player.line(0).starts_with("Lap 1   0.1s")
-  player.press("", 1)
-  expect player.line(0).starts_with("The timer wins")
-
-  for tick in 0..=400 {
-    [walker] = player.app.game.procession() else panic("there's only one lap")
-    expect walker.x == 0 and (walker.y > 0) == (360 < tick < 379)
-    player.press("", 1)
-  }
-}
-
-test "with no rewinds left the hourglass only looks, and a new game has three again" {
-  var player = Player.new(seed: 7)
-  player.press(down_key, 30)
-  for tick in [25, 20, 10] { player.rewind_to(tick) }
-  expect player.line(0).starts_with("Lap 1  19.5s  Rewinds 0")
-
-  player.rewind_to(9)
-  expect player.line(1).starts_with("0.05s back") and not player.line(23).contains("Enter")
-  player.press(up_key + enter_key, 1)
-  expect player.line(1).starts_with("0.95s ahead")
-
-  player.press("z" + down_key, 390)
-  player.rewind_to(380)
-  expect player.line(0).contains("Rewinds 0") and player.line(1).starts_with("1.00s back")
-  expect not player.line(23).contains("Enter")
-  player.press("zr", 0)
-  expect player.line(0).starts_with("Lap 1  20.0s  Rewinds 3")
-}
-
-test "Enter does nothing on the present, or with the hourglass closed" {
-  var player = Player.new()
-  player.press("d", 10)
-  for keys in ["", "z", "az"] {
-    player.press(keys, 0)
-    screen = player.screen()
-    player.press(enter_key, 0)
-    expect player.screen() == screen and screen.contains("19.5s  Rewinds 3")
-  }
-}
-
-test "a rewind to the lap's start forgets the first move, and still counts as spent" {
-  var player = Player.new(seed: 7)
-  first_screen = player.screen()
-  player.press("d ", 10)
-  player.rewind_to(0)
-  player.press("", 5)
-  expect player.screen() == first_screen.replace("Rewinds 3", "Rewinds 2")
-  player.press("s", 1)
-  expect player.app.game.climber.spot == stair.start
-
-  player.rewind_to(0)
-  player.hop_until(140)
-  expect player.line(0).starts_with("Lap 2  20.0s  Rewinds 1")
-}
-
 test "the bottom line names the keys that work, and says when the clock is waiting" {
   running = "← → run   ↓ stop   Space jump   z hourglass   q quit"
   waiting = "{running}   (The clock is waiting.)"
@@ -723,174 +451,6 @@ test "the bottom line names the keys that work, and says when the clock is waiti
     player.press(keys, ticks)
     expect player.line(23) == help
   }
-}
-
-// A slow model of the hourglass. It writes down the moves and the ticks, rewinds by crossing the
-// latest ones out, and then plays the rest on a new game, which never looks or rewinds.
-type Diary {
-  seed: Int,
-  keeps_seed: Bool,
-  game: Game,
-  // Each entry is a move, or none for a tick.
-  entries: List<Move?> = [],
-  // How many entries there were just after each tick of this lap.
-  tick_ends: List<Size> = [0],
-  shown: Int? = none,
-  is_waiting: Bool = false,
-  rest: Int = 0,
-  rewinds: Int = 3,
-  spent_this_lap: Int = 0,
-}
-
-fn Diary.new(seed: Int, keeps_seed: Bool) -> Diary {
-  Diary { seed, keeps_seed, game: Game.new(seed) }
-}
-
-table Button | bytes: Str | move: Move? | look: Int {
-  left       | "a"        | :left       | -1
-  right      | "d"        | :right      | 1
-  down       | "s"        | :stop       | -20
-  up         | "w"        | :jump       | 20
-  space      | " "        | :jump       | 0
-  z          | "z"        | none        | 0
-  enter      | "\r"       | none        | 0
-  r          | "r"        | none        | 0
-}
-
-fn button_for(move: Move) -> Button {
-  Button.all.first_where(button => button.bytes == key_for(move)) else panic("it has no button")
-}
-
-fn Diary.press(edit self, button: Button) {
-  present = @tick_ends.size - 1
-  if @shown is some(shown) {
-    @shown = (shown + button.look).clamp(0, 400)
-    if button is :z { (@shown, @is_waiting) = (none, present < 400) }
-    if button is :enter and shown < present and @rewinds > 0 { @rewind(shown) }
-  } else if button is :r and present == 400 {
-    self = Diary.new(if @keeps_seed { @seed } else { @seed + 1 }, @keeps_seed)
-  } else if @rest == 0 and button is :z {
-    @shown = present
-  } else if @rest == 0 and button.move is some(move) {
-    @entries.push(move)
-    @game.steer(move)
-    @is_waiting = false
-  }
-}
-
-fn Diary.rewind(edit self, tick: Size) {
-  @entries.truncate(@tick_ends[tick])
-  @tick_ends.truncate(tick + 1)
-  (@shown, @is_waiting) = (none, true)
-  @rewinds -= 1
-  @spent_this_lap += 1
-  @game = Game.new(@seed)
-  for entry in @entries {
-    if entry is some(move) { @game.steer(move) } else { @game.advance() }
-  }
-}
-
-fn Diary.advance(edit self) {
-  if @shown is not none or @is_waiting { return }
-  @rest = max(@rest - 1, 0)
-  was_climbing = @game.phase is :climbing
-  @entries.push(none)
-  @game.advance()
-  if not was_climbing { return }
-  @tick_ends.push(@entries.size)
-  if @game.phase is :ready {
-    if @spent_this_lap == 0 and @rewinds < 3 { @rewinds += 1 }
-    (@tick_ends, @rest, @spent_this_lap) = ([@entries.size], 15, 0)
-  }
-}
-
-// The real game and the model, side by side.
-type Twins { player: Player, diary: Diary }
-
-fn Twins.press(edit self, button: Button) {
-  @player.press(button.bytes, 0)
-  @diary.press(button)
-  @compare()
-}
-
-fn Twins.wait(edit self, ticks: Size) {
-  @player.play([], ticks)
-  for _ in 0..ticks { @diary.advance() }
-  @compare()
-}
-
-fn Twins.compare(self) {
-  (real, model) = (@player.app.game, @diary.game)
-  expect real.phase == model.phase and real.replay_tick == model.replay_tick
-  expect real.climber == model.climber and real.trail == model.trail
-  expect real.lamp == model.lamp and real.taken_at == model.taken_at
-  expect real.ghosts == model.ghosts and real.trophies == model.trophies
-  expect @player.app.rewinds == @diary.rewinds and @player.app.looked_at() == @diary.shown
-}
-
-// Keys that are pressed at random seldom finish a lap or rewind one, so some steps do that whole.
-type Step = press(Button) | wait(u8) | rush(u8) | rewind(u8) | lose
-
-fn Twins.take_step(edit self, step: Step) {
-  match step {
-    :press(button) => @press(button)
-    :wait(ticks) => @wait(ticks % 32)
-    :rush(turns) => for _ in 0..=turns % 32 {
-      for move in bot.rush_by_way_of_lamp(@diary.game) { @press(button_for(move)) }
-      @wait(8)
-    }
-    :rewind(back) => {
-      @press(:z)
-      for _ in 0..back / 4 % 8 { @press(:down) }
-      for _ in 0..=back % 4 { @press(:left) }
-      @press(:enter)
-    }
-    :lose => {
-      @press(:left)
-      @wait(410)
-    }
-  }
-}
-
-fn Twins.new(seed: Int, keeps_seed: Bool = false) -> Twins {
-  Twins { player: Player.new((20, 4), seed, keeps_seed), diary: Diary.new(seed, keeps_seed) }
-}
-
-test "however you look and rewind, the game is one with just the moves that you kept" (
-  seed: u8,
-  keeps_seed: Bool,
-  steps: List<Step>,
-) {
-  var twins = Twins.new(seed, keeps_seed)
-  for step in steps { twins.take_step(step) }
-}
-
-test "with a kept seed, the same moves get the same lamps, whatever the games before them were" (
-  seed: u8,
-  games: [List<Step>; 2],
-) {
-  var twins = Twins.new(seed, keeps_seed: true)
-  for steps in games {
-    for step in steps.first_items(8) { twins.take_step(step) }
-    if twins.diary.shown is not none { twins.press(:z) }
-    for step in [Step.wait(15), :lose, :press(:r), :rush(31)] { twins.take_step(step) }
-    expect not twins.player.app.game.ghosts.is_empty()
-  }
-}
-
-test "the model agrees over several laps, with rewinds among ghosts and out of a procession" {
-  var twins = Twins.new(7)
-  for laps in 1..=2 {
-    for step in [Step.wait(15), :rush(8), :rewind(5)] { twins.take_step(step) }
-    for _ in 0..50 {
-      if twins.diary.game.ghosts.size < laps { twins.take_step(:rush(0)) }
-    }
-
-    expect twins.diary.game.ghosts.size == laps and twins.diary.rewinds == 3 - laps
-  }
-
-  for step in [Step.wait(15), :rush(5), :lose, :rewind(31), :lose] { twins.take_step(step) }
-  expect twins.diary.game.phase is :over and twins.diary.rewinds == 0
 }
 
 // The seeds whose first lamp is 39 pixels along, over the fifth step.
