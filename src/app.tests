@@ -1,4 +1,5 @@
 import ./bot
+import ./player { Player, down_key }
 
 // Finishes some laps, and then lets the timer win.
 fn App.play_game(edit self, laps: Size) {
@@ -26,4 +27,44 @@ test "unless the seed is kept, each game has the lamps of the next seed, and the
   }
 
   expect places == Set.of([168, 240, 312, 384])
+}
+
+test "a new game's first lamp may be over the step where the last game ended" {
+  var player = Player.new((20, 4), seed: 14)
+  expect player.app.game.lamp.spot.x == 39 * 8
+  player.press(down_key, 400)
+  expect player.app.game.phase is :over
+  player.press("r", 0)
+  expect player.app.game.phase is :ready and player.app.game.lamp.spot.x == 39 * 8
+}
+
+test "with --seed 7 the fourth game is the first again, and the best score outlasts it" {
+  var player = Player.new(seed: 7, keeps_seed: true)
+  for _ in 0..3 {
+    player.press(down_key, 400)
+    player.press("r", 0)
+    expect player.app.game.phase is :ready and player.app.game.lamp.spot.x == 39 * 8
+  }
+
+  player.hop_until(140)
+  expect player.app.game.lamp.spot.x == 212
+  player.rest()
+  player.press(down_key, 400)
+  player.press("r" + down_key, 400)
+  expect player.line(0) == "The timer wins. You finished 0 laps, and your best is 1."
+}
+
+test "when the timer wins, the procession moves, and r starts afresh but keeps the best score" {
+  var player = Player.new()
+  player.win_laps(2)
+  player.press("sr", 400)
+  first_frame = player.screen()
+  expect first_frame.contains("The timer wins. You finished 2 laps, and your best is 2.")
+  player.press("", 20)
+  expect player.screen() != first_frame
+
+  player.press("r", 0)
+  expect player.screen().contains("Lap 1  20.0s")
+  player.press("s", 400)
+  expect player.screen().contains("You finished 0 laps, and your best is 2.")
 }

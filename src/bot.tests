@@ -98,3 +98,9 @@ pub fn rush_by_way_of_lamp(game: Game) -> List<Move> {
   is_past_lamp = game.taken_at is none and game.climber.spot.x > game.lamp.spot.x
   [if is_past_lamp { :left } else { :right }, :jump]
 }
+
+// Waits, and then rushes until the lap ends, one way or the other.
+pub fn rush_to_top(edit game: Game, waiting_ticks: Size = 0) {
+  play(edit game, [:stop], waiting_ticks)
+  while game.phase is :climbing { play(edit game, rush_by_way_of_lamp(game)) }
+}

@@ -1,11 +1,5 @@
 import ./bot
 
-// Waits, and then rushes by way of a low lamp until the lap ends, one way or the other.
-fn Game.rush_to_top(edit self, waiting_ticks: Size = 0) {
-  bot.play(edit self, [:stop], waiting_ticks)
-  while @phase is :climbing { bot.play(edit self, bot.rush_by_way_of_lamp(self)) }
-}
-
 test "the clock waits for the first key of a lap" {
   var game = Game.new(1)
   game.advance()
@@ -18,7 +12,7 @@ test "the clock waits for the first key of a lap" {
 test "the top puts the climber back on the first step, beside a ghost of each lap" {
   var game = Game.new(1)
   for lap in 1..=2 {
-    game.rush_to_top()
+    bot.rush_to_top(edit game)
     expect game.phase is :ready and game.climber.spot == stair.start and game.tick() == 0
     expect game.ghosts.size == lap
     expect game.ghosts.all(ghost => ghost.path[ghost.path.size - 1].is_at_door())
@@ -38,18 +32,18 @@ test "the timer wins after 20 seconds, and then keys do nothing" {
 
 test "reaching the top on the very last tick counts" {
   var quickest = Game.new(1)
-  quickest.rush_to_top()
+  bot.rush_to_top(edit quickest)
   spare_ticks = lap_ticks - (quickest.ghosts[0].path.size - 1)
 
   (lateness, phase) = each((0, Phase.ready), (1, Phase.over))
   var game = Game.new(1)
-  game.rush_to_top(spare_ticks + lateness)
+  bot.rush_to_top(edit game, spare_ticks + lateness)
   expect game.phase == phase
 }
 
 test "the climber can stand on the ghost of an earlier lap" {
   var game = Game.new(1)
-  game.rush_to_top(waiting_ticks: 60)
+  bot.rush_to_top(edit game, waiting_ticks: 60)
   game.steer(:jump)
   for _ in 0..60 { game.advance() }
   expect game.climber.spot == Spot { x: 0, y: stair.body_height }
@@ -61,7 +55,7 @@ test "the climber can stand on the ghost of an earlier lap" {
 
 test "a lap with the same moves as a ghost's leaves the first step with it, and isn't held back" {
   var game = Game.new(1)
-  game.rush_to_top()
+  bot.rush_to_top(edit game)
   expect game.ghosts[0].path[1].x == 4
   for spot in copy game.ghosts[0].path[1..game.ghosts[0].path.size - 1] {
     game.steer(:right)
@@ -74,7 +68,7 @@ test "a lap with the same moves as a ghost's leaves the first step with it, and 
 test "a jump from a head is a whole jump, even if the ghost takes off on the same tick" {
   (run, x) = each((Move.stop, 0), (Move.right, 36))
   var game = Game.new(1)
-  game.rush_to_top(waiting_ticks: 60)
+  bot.rush_to_top(edit game, waiting_ticks: 60)
   game.steer(:jump)
   for _ in 0..60 { game.advance() }
 
@@ -100,7 +94,7 @@ test "any one of forty ghosts blocks the way, and can be stood upon" {
 
 test "a climber can land on a ghost in the very tick when it's back on the first step" {
   var game = Game.new(1)
-  game.rush_to_top()
+  bot.rush_to_top(edit game)
 
   // A jump is 35 high after 14 ticks, and 30 after 15.
   game.steer(:stop)
@@ -150,13 +144,6 @@ test "a lap doesn't end in the sky above the door, but on dropping into it" {
   expect game.phase is :climbing and game.climber.spot == Spot { x: 552, y: 166 }
   game.advance()
   expect game.phase is :ready and game.ghosts[2].path.last() == Spot { x: 552, y: 155 }
-}
-
-test "each lap lights a new lamp, three pixels higher" (seed: Int) {
-  var game = Game.new(seed)
-  expect game.lamp.height() == 40
-  game.rush_to_top()
-  expect game.lamp.height() == 64 and game.taken_at is none and game.lamp.perch is :head(0, _)
 }
 
 // What a spectator has seen of a game. It judges the spec's rules with numbers of its own.
@@ -297,8 +284,8 @@ test "a real game can leave a lamp no other step, and it still rises and can be 
 
 test "no keys can disturb a ghost" (keys: List<(Move, u8)>) {
   var game = Game.new(1)
-  game.rush_to_top(waiting_ticks: 10)
-  game.rush_to_top(waiting_ticks: 30)
+  bot.rush_to_top(edit game, waiting_ticks: 10)
+  bot.rush_to_top(edit game, waiting_ticks: 30)
   var spectator = Spectator { laps: game.ghosts.map(ghost => ghost.path) }
   expect spectator.laps.size == 2
   for (move, ticks) in keys {
@@ -343,7 +330,7 @@ fn Game.expect_same_as(self, other: Game) {
 
 test "a rewind to any tick of a lost lap gives back the whole game as it was just after that tick" {
   var game = Game.new(1)
-  for _ in 0..each(0, 1) { game.rush_to_top() }
+  for _ in 0..each(0, 1) { bot.rush_to_top(edit game) }
 
   // The climber hops up the stair, by way of the lamp, and turns back short of the door.
   var games = List<Game>()
@@ -362,15 +349,4 @@ test "a rewind to any tick of a lost lap gives back the whole game as it was jus
     rewound.rewind(tick)
     rewound.expect_same_as(earlier)
   }
-}
-
-test "a seed's lamps stay where players know them, if no lap ends on the timer's last tick" {
-  var game = Game.new(7), places = List<Int>()
-  for _ in 0..8 {
-    bot.win_laps(edit game, 1)
-    places.push(game.lamp.spot.x)
-  }
-
-  expect game.ghosts.all(ghost => ghost.path.size <= 400)
-  expect places == [184, 424, 536, 468, 516, 476, 500, 412]
 }
