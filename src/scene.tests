@@ -404,11 +404,15 @@ test "on a small screen, the procession keeps its highest walker in view" {
   expect colors.count(color => color == Color.numbered(palette[0])) == 7 and not colors.has(white)
 }
 
-// Compares the procession's arrows with its lamps. For each lamp that shares its arrow's cell with
-// an earlier one, it returns whether the earlier is lit, and whether it is itself.
-fn check_procession_arrows(game: Game, columns: Int, rows: Int) -> List<(Bool, Bool)> {
+const procession_sizes: List<(Int, Int)> = [(80, 2), (80, 7), (30, 13), (80, 21)]
+
+type Light = lit | unlit
+
+// For each cell that should have an arrow on this tick of the procession, the lamps that it points
+// to, oldest first.
+fn lamps_above(game: Game, tick: Size, columns: Int, rows: Int) -> Map<Place, List<Light>> {
   paths = game.ghosts.map(ghost => ghost.path) + [game.trail]
-  walkers = paths.map(path => path[game.replay_tick % path.size])
+  walkers = paths.map(path => path[tick % path.size])
   highest = walkers.max_by(spot => spot.y) else panic("there's always one lap")
 
   // These are in the pixels of a frame that doesn't scroll.
@@ -417,49 +421,61 @@ fn check_procession_arrows(game: Game, columns: Int, rows: Int) -> List<(Bool, B
   var bodies = Map<Place, Color>()
   for walker in walkers { paint_body(edit bodies, walker, white) }
 
-  var due = Map<Place, Color>(), sharings = List<(Bool, Bool)>()
+  var lamps = Map<Place, List<Light>>()
   for lap, spot in game.trophies.map(trophy => trophy.spot) + [game.lamp.spot] {
     (x, y) = place_of(spot)
     is_hidden = bodies.has((x + 1, top - 1)) or bodies.has((x + 1, top - 2))
     if y < top or is_hidden or not (left <= x + 1 < left + columns) { continue }
 
     lamp = Lamp { spot, perch: :step }
-    is_lit = paths[lap].first_items(game.replay_tick + 1).any(body => lamp.is_touched_from(body))
-    cell = (x + 1 - left, 2 * rows - 2)
-    if due.get(cell) is some(color) { sharings.push((color == gold, is_lit)) }
-    if due.get(cell) != gold {
-      due[cell] = if is_lit { gold } else { gray }
-    }
+    is_lit = paths[lap].first_items(tick + 1).any(body => lamp.is_touched_from(body))
+    lamps.get_or_insert((x + 1 - left, 2 * rows - 2), []).push(if is_lit { :lit } else { :unlit })
   }
 
-  shot = Shot.of(game, (columns, rows))
-  expect Map.of(shot.arrows().keys(), place => (place, shot.mark_colors[place])) == due
-  expect shot.arrows().all((_, mark) => mark == '▲')
-  sharings
+  lamps
 }
 
-// Lets the timer win, and checks each tick of the procession on screens of several sizes.
-fn check_procession(take game: Game) -> Set<(Bool, Bool)> {
-  var sharings = Set<(Bool, Bool)>()
-  bot.lose_lap(edit game)
-  for _ in 0..=400 {
-    for (columns, rows) in [(80, 2), (80, 7), (30, 13), (80, 21)] {
-      sharings.extend(check_procession_arrows(game, columns, rows))
+// Compares the arrows with the lamps, on each tick of a procession and on screens of several sizes.
+fn check_procession_arrows(take game: Game) {
+  for tick in 0..=400 {
+    for (columns, rows) in procession_sizes {
+      var due = Map<Place, Color>()
+      for cell, lights in lamps_above(game, tick, columns, rows) {
+        due[cell] = if lights.has(:lit) { gold } else { gray }
+      }
+
+      shot = Shot.of(game, (columns, rows))
+      expect Map.of(shot.arrows().keys(), place => (place, shot.mark_colors[place])) == due
+      expect shot.arrows().all((_, mark) => mark == '▲')
     }
 
     game.advance()
   }
+}
 
-  sharings
+// Whether `check_procession_arrows` would meet an arrow that points to just these lamps.
+fn has_shared_arrow(game: Game, lights: List<Light>) -> Bool {
+  for tick in 0..=400 {
+    for (columns, rows) in procession_sizes {
+      if lamps_above(game, tick, columns, rows).values().has(lights) { return true }
+    }
+  }
+
+  false
 }
 
 test "on each tick of a procession, every lamp above the screen has an arrow in its own color" {
-  _ = check_procession(game_after(each(0, 4, 12)))
+  var game = game_after(each(0, 4, 12))
+  bot.lose_lap(edit game)
+  check_procession_arrows(game)
 }
 
 test "a lit arrow shows over the unlit one of a later lamp in the same column" {
   // The third lamp is in the first one's column, and is never taken.
-  expect check_procession(game_after(2, seed: 9)).has((true, false))
+  var game = game_after(2, seed: 9)
+  bot.lose_lap(edit game)
+  expect has_shared_arrow(game, [:lit, :unlit])
+  check_procession_arrows(game)
 }
 
 test "a lit arrow shows over the unlit one of an earlier lamp in the same column" {
@@ -468,7 +484,9 @@ test "a lit arrow shows over the unlit one of an earlier lamp in the same column
   bot.play(edit game, [:stop], 240)
   while game.phase is :climbing { bot.play(edit game, [:right, :jump]) }
   bot.win_laps(edit game, 2)
-  expect check_procession(game).has((false, true))
+  bot.lose_lap(edit game)
+  expect has_shared_arrow(game, [:unlit, :lit])
+  check_procession_arrows(game)
 }
 
 test "the procession has no arrows to the side" {
