@@ -1,5 +1,5 @@
 import ./bot
-import ./player { Player, down_key }
+import ./player { Player, down_key, enter_key }
 
 // Finishes some laps, and then lets the timer win.
 fn App.play_game(edit self, laps: Size) {
@@ -67,4 +67,18 @@ test "when the timer wins, the procession moves, and r starts afresh but keeps t
   expect player.screen().contains("Lap 1  20.0s")
   player.press("s", 400)
   expect player.screen().contains("You finished 0 laps, and your best is 2.")
+}
+
+test "a lost game that's rewound to its start goes on, and its later laps count for the best score" {
+  var player = Player.new(seed: 7)
+  player.press(down_key, 400)
+  expect player.line(0).ends_with("You finished 0 laps, and your best is 0.")
+
+  player.press("z" + down_key.repeat(20) + enter_key, 0)
+  player.finish_hopping_lap()
+  expect player.line(0).starts_with("Lap 2  20.0s  Rewinds 2")
+
+  player.rest()
+  player.press(down_key, 400)
+  expect player.line(0).ends_with("You finished 1 lap, and your best is 1.")
 }

@@ -1,7 +1,7 @@
 // The countdown, as a player reads it in the advice on the second line: first what it says, and
 // then how it's shortened to fit.
 import ./bot
-import ./player { KeyPress, Player, down_key, right_key, up_key }
+import ./player { KeyPress, Player, down_key, up_key }
 import ./stair { Spot }
 
 const too_late = "Ghost 1 won't be under the lamp again in time."
@@ -54,7 +54,7 @@ test "the countdown doesn't promise a ghost that the timer will beat" {
 // them.
 fn Player.expect_countdowns(edit self, countdowns: [(Size, Str)]) {
   for (tick, countdown) in countdowns {
-    @press("z" + up_key.repeat(tick / 20) + right_key.repeat(tick % 20), 0)
+    @look_ahead(tick)
     expect @line(1).ends_with("s ahead  {countdown}")
     @press("z", 0)
   }

@@ -92,6 +92,18 @@ test "any one of forty ghosts blocks the way, and can be stood upon" {
   expect game.climber.spot == Spot { x: 48, y: 32 }
 }
 
+test "a run from one head goes over a gap and the next head without stopping" {
+  var game = Game.new(7)
+  game.ghosts = [Ghost.new([Spot { x: 0, y: 0 }]), Ghost.new([Spot { x: 6 * 8, y: 0 }])]
+  bot.play(edit game, [:jump], 30)
+  expect game.climber.spot == Spot { x: 0, y: 32 }
+
+  bot.play(edit game, [:right], 7)
+  expect game.climber.spot == Spot { x: 28, y: 32 }
+  bot.play(edit game, [], 60)
+  expect game.climber.spot == Spot { x: 15 * 8, y: 16 }
+}
+
 test "a climber can land on a ghost in the very tick when it's back on the first step" {
   var game = Game.new(1)
   bot.rush_to_top(edit game)

@@ -46,6 +46,16 @@ test "it says so if there's no terminal" {
   expect main() == 1 and Log.lines.any(line => line.contains("can't use the terminal"))
 }
 
+test "--help needs no terminal, and names --seed" {
+  Terminal.attached = false
+  Env.arguments = ["--help"]
+
+  // The help ends the program without returning from main, so that needs a task of its own.
+  tasks.each_index(1, _ => { _ = main() })
+  expect tasks.Exit.quit.calls.map(call => call.args.code) == [0]
+  expect Stdout.out.contains("--seed N")
+}
+
 test "a lap is won by real keys, and 20 seconds into the next one the timer wins" {
   run_as_written()
   Env.arguments = ["--seed", "1"]
@@ -106,6 +116,12 @@ test "with --seed, playing again keeps the seed" {
 
 test "with no --seed, twenty games' first lamps aren't all in one place" {
   expect Set.of(first_lamps(20)).size > 1
+}
+
+test "a seed may be negative, or the largest number" {
+  (seed, pixels) = each(("-1", 39), ("9223372036854775807", 21))
+  Env.arguments = ["--seed", seed]
+  expect first_lamps(1) == [pixels]
 }
 
 test "a seed has to be a number" {

@@ -1,6 +1,6 @@
 // A player at the keyboard, for tests. A Session runs the view with no terminal.
 import extra/term_ui as ui
-import extra/tui { Frame }
+import extra/tui { Color, Frame }
 import ./app { App }
 import ./bot
 import ./climber { Move }
@@ -35,6 +35,27 @@ pub fn Player.frame(edit self) -> Frame {
 pub fn Player.screen(edit self) -> Text { @frame().text() }
 
 pub fn Player.line(edit self, row: Size) -> Text { @screen().lines()[row].trim() }
+
+pub data Cell { column: Int, row: Int, symbol: Char, color: Color }
+
+// Every cell that isn't blank, in reading order.
+pub fn Player.cells(edit self) -> List<Cell> {
+  var cells = List<Cell>()
+  for row, runs in @frame().runs() {
+    var column = 0
+    for run in runs {
+      for symbol in run.text.chars {
+        if symbol != ' ' {
+          cells.push(Cell { column, row, symbol, color: run.style.color })
+        }
+
+        column += 1
+      }
+    }
+  }
+
+  cells
+}
 
 // The advice, which is the second line, as a screen of this width would show it.
 pub fn Player.advice_at(self, columns: Size) -> Text {
@@ -120,6 +141,11 @@ pub fn Player.on_lap_two() -> Player {
   player.hop_until(140)
   player.rest()
   player
+}
+
+// Opens the hourglass, and shows the tick that's this many after the present.
+pub fn Player.look_ahead(edit self, ticks: Size) {
+  @press("z" + up_key.repeat(ticks / 20) + right_key.repeat(ticks % 20), 0)
 }
 
 pub fn Player.rewind_to(edit self, tick: Size) {

@@ -1,8 +1,21 @@
 // The keys, the status lines, and the scene's place on the screen. The countdown and the hourglass
 // have files of their own.
 import ./bot
-import ./player { KeyPress, Player, down_key, enter_key, left_key, right_key, up_key }
+import ./player { Cell, KeyPress, Player, down_key, enter_key, left_key, right_key, up_key }
 import ./stair { Spot }
+
+fn Player.colors_of_line(edit self, row: Size) -> Set<Color> {
+  Set.of(@cells().filter(cell => cell.row == row).map(cell => cell.color))
+}
+
+// The cells of the scene that have any of these symbols, on a screen of 24 rows.
+fn Player.find(edit self, symbols: Str) -> List<Cell> {
+  @cells().filter(cell => 2 <= cell.row < 23 and symbols.char_list().has(cell.symbol))
+}
+
+fn Player.columns_of(edit self, symbols: Str) -> Set<Int> {
+  Set.of(@find(symbols).map(cell => cell.column))
+}
 
 test "the arrows and the letters both steer" {
   (left, right, stop) = each((left_key, right_key, down_key), ("a", "d", "s"))
@@ -32,6 +45,22 @@ test "the timer counts down from the first key" {
   expect player.screen().contains("Lap 1  18.5s  Rewinds 3  {"━".repeat(37)}···")
 }
 
+test "the timer's bar empties with the last tick, and its line is red for the last five seconds" {
+  (tick, time, filled, color) = each(
+    (9, "19.6s", 40, Color.usual),
+    (10, "19.5s", 39, Color.usual),
+    (299, " 5.1s", 11, Color.usual),
+    (300, " 5.0s", 10, Color.red),
+    (399, " 0.1s", 1, Color.red),
+    (400, " 0.0s", 0, Color.red),
+  )
+
+  var player = Player.new(seed: 7)
+  player.look_ahead(tick)
+  expect player.line(0) == "Lap 1  {time}  Rewinds 3  {"━".repeat(filled)}{"·".repeat(40 - filled)}"
+  expect player.colors_of_line(0) == Set.of([color])
+}
+
 test "the timer wins after exactly 20 seconds, whatever keys are pressed meanwhile" (
   keys: List<KeyPress>,
 ) {
@@ -43,6 +72,26 @@ test "the timer wins after exactly 20 seconds, whatever keys are pressed meanwhi
   }
 
   expect player.screen().contains("The timer wins. You finished 0 laps")
+}
+
+test "the advice has its ghost's color while it counts down, and otherwise the usual one" {
+  (usual, blue) = (Color.usual, Color.numbered(74))
+  var player = Player.new(seed: 7)
+  expect player.colors_of_line(1) == Set.of([usual])
+
+  player = Player.on_lap_two()
+  expect player.colors_of_line(1) == Set.of([blue])
+  player.press("z" + up_key, 0)
+  expect player.line(1).starts_with("1.00s ahead") and player.colors_of_line(1) == Set.of([blue])
+  expect player.find("1").map(cell => cell.color) == [blue]
+
+  player.press("z", 0)
+  for moves in bot.plan_lap(player.app.game) {
+    if player.app.game.taken_at is none { player.play(moves) }
+  }
+
+  expect player.line(1) == "The door is open! Leave a jump for later, and get to the top."
+  expect player.colors_of_line(1) == Set.of([usual])
 }
 
 test "the bottom line names the keys that work, and says when the clock is waiting" {
@@ -96,6 +145,14 @@ test "a game can be drawn to its end on a screen of any size" {
   player.play([], 385)
   player.press("", 10)
   expect player.app.game.phase is :over
+}
+
+test "a wide screen has the stair in its middle" {
+  (columns, left) = each((72, 0), (120, 24), (121, 24))
+  var player = Player.new((columns, 24), seed: 7)
+  treads = player.cells().filter(cell => cell.color == Color.numbered(103))
+  expect treads.map(cell => cell.column).sorted() == List.filled_by(72, x => left + x)
+  expect player.columns_of("▾") == Set.of([left + 1])
 }
 
 test "a small screen follows the climber, however high and far" {
@@ -157,6 +214,14 @@ test "the first lamp shows at 80 by 16 and at 60 by 20" {
   expect player.screen().contains("(▀▀▀)")
 }
 
+test "the lamp's glow widens and narrows every six ticks" {
+  (tick, left, right) = each((0, 42, 46), (5, 42, 46), (6, 41, 47), (11, 41, 47), (12, 42, 46))
+  var player = Player.new(seed: 7)
+  player.press(down_key, 30)
+  player.press("z" + left_key.repeat(30 - tick), 0)
+  expect player.columns_of("(") == Set.of([left]) and player.columns_of(")") == Set.of([right])
+}
+
 test "at 36 columns an arrow on the lamp's row points to it, until any of it is in view" {
   var player = Player.new((36, 24), seed: 7)
 
@@ -169,18 +234,28 @@ test "at 36 columns an arrow on the lamp's row points to it, until any of it is 
   expect not player.screen().contains("▶") and player.screen().lines()[15].ends_with("▀")
 }
 
+test "the procession has an open door and no markers, and only a lit lamp has a glow and a chain" {
+  (open, shut) = (Color.numbered(84), Color.numbered(95))
+  var player = Player.on_lap_two()
+  player.press(down_key, 400)
+  expect player.line(1) == "Here comes the whole procession."
+  colors = player.cells().map(cell => cell.color)
+  expect colors.has(open) and not colors.has(shut) and player.find("▾0123456789┊()").is_empty()
+
+  player.press("", 90)
+  expect player.app.game.replay_tick == 90 and player.columns_of("┊") == Set.of([44])
+  expect player.find("()").map(cell => cell.column) == [41, 47]
+
+  player.press("z", 0)
+  lap_colors = player.cells().map(cell => cell.color)
+  expect lap_colors.has(shut) and not lap_colors.has(open) and player.find("▾").size == 1
+}
+
 // The column and the color of each ▲ in the scene's top row.
 fn Player.top_arrows(edit self) -> List<(Int, Color)> {
-  frame = @frame()
-  var arrows = List<(Int, Color)>(), column = 0
-  for run in frame.runs()[2] {
-    for symbol in run.text.chars {
-      if symbol == '▲' { arrows.push((column, run.style.color)) }
-      column += 1
-    }
-  }
-
-  arrows
+  @cells()
+    .filter(cell => cell.row == 2 and cell.symbol == '▲')
+    .map(cell => (cell.column, cell.color))
 }
 
 test "in the procession a lamp that's above the screen has an arrow, which lights when it does" {
