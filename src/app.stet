@@ -1,6 +1,7 @@
 // One sitting, which is a series of games.
 import ./climber { Move }
-import ./game { Game, lap_ticks }
+import ./game { Game }
+import ./timer { lap_ticks }
 
 // A player is often still hopping on reaching the door, and those keys shouldn't start the next
 // lap.

@@ -1,7 +1,8 @@
 // Plays games for tests. The bot searches for a way to finish the current lap, and like a person,
 // it presses keys only five times a second.
 import ./climber { Climber, Move }
-import ./game { Game, lap_ticks }
+import ./game { Game }
+import ./timer { lap_ticks }
 
 const ticks_per_turn = 4
 

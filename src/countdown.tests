@@ -2,7 +2,6 @@
 // then how it's shortened to fit.
 import ./bot
 import ./player { KeyPress, Player, down_key, up_key }
-import ./stair { Spot }
 
 const too_late = "Ghost 1 won't be under the lamp again in time."
 

@@ -1,9 +1,9 @@
 // Where each lap's lamp hangs.
 import random { Rng }
 import ./climber { is_unbroken, jump_height }
-import ./game { lap_ticks }
 import ./ghost { Ghost }
 import ./stair { Spot, body_height, body_width, pixel }
+import ./timer { lap_ticks }
 
 // The first lamp is just over a standing climber's head, and each later one is `rise` higher.
 pub const first_height = 5 * pixel

@@ -2,6 +2,7 @@
 import random
 import ./bot
 import ./climber { Move }
+import ./countdown
 import ./game { Game }
 import ./lamp { Lamp }
 import ./stair { Spot }
@@ -140,7 +141,7 @@ test "after a lap with a tick or none to spare, the lamp goes where the model al
   last_tick = each(399, 400)
   game = watch_late_lap(seed, last_tick - quickest)
   expect game.ghosts[0].path.size - 1 == last_tick
-  expect game.ticks_until_under_lamp(game.ghosts[0], 0) is not none
+  expect countdown.ticks_until_under(game.lamp, game.ghosts[0], 0) is not none
 }
 
 test "a real game can leave a lamp no other step, and it still rises and can be won" {

@@ -3,8 +3,10 @@ import extra/term_ui as ui
 import extra/tui { Color, Key, Style }
 import ./app { App }
 import ./climber { Move }
-import ./game { Game, lap_ticks, ticks_per_second }
+import ./countdown { ticks_until_under }
+import ./game { Game }
 import ./scene
+import ./timer { lap_ticks, ticks_per_second }
 
 const tick_length = 1s / ticks_per_second
 
@@ -105,7 +107,8 @@ fn show_advice(app: App, columns: Size) {
     _ if game.has_lamp_on(tick) =>
       ("The door is open! Leave a jump for later, and get to the top.", :usual)
     :step => ("Jump for the lamp, and then get to the door at the top.", :usual)
-    :head(index, _) => (countdown(game, index, tick, columns - lead.size), scene.ghost_color(index))
+    :head(index, _) =>
+      (countdown_line(game, index, tick, columns - lead.size), scene.ghost_color(index))
   }
 
   ui.label(lead + text, style: Style { color }, align: :center)
@@ -117,13 +120,13 @@ fn time_from_now(ticks: Int) -> Text {
   "{hundredths / 100}.{(hundredths % 100).zero_pad(2)}s {if ticks < 0 { "back" } else { "ahead" }}"
 }
 
-fn countdown(game: Game, index: Size, tick: Size, columns: Int) -> Text {
+fn countdown_line(game: Game, index: Size, tick: Size, columns: Int) -> Text {
   // A line that's too long is cut short with an ellipsis, which mustn't fall inside the number or
   // the time.
   name = "Ghost {index + 1}"
   if columns <= name.size { return "Ghost …" }
 
-  match game.ticks_until_under_lamp(game.ghosts[index], tick) {
+  match ticks_until_under(game.lamp, game.ghosts[index], tick) {
     some(ticks) => {
       time = seconds(ticks).pad_start(5)
       if_fits("{name} will be under the lamp in {time}.", columns)
