@@ -2,7 +2,7 @@
 import ./climber { is_unbroken, stride }
 import ./game { Game }
 import ./ghost { Ghost }
-import ./lamp { Lamp }
+import ./lamp { Lamp, is_under_lamp }
 import ./stair { Spot }
 import ./timer { lap_ticks }
 
@@ -31,7 +31,7 @@ pub fn ticks_until_under(lamp: Lamp, ghost: Ghost, start: Size) -> Size? {
   run_ticks = (stair.last_x - lamp.spot.x).ceil_div(stride)
   last_in_time = min(lap_ticks - 1, lap_ticks - run_ticks)
   for tick in start..=last_in_time {
-    if lamp.is_in_reach_of(ghost.at(tick)) { return tick - start }
+    if is_under_lamp(ghost.at(tick), lamp) { return tick - start }
   }
 
   none
@@ -43,7 +43,8 @@ pub proof fn countdown_begins_with_a_time(game: Game) {
   claim game.lamp.perch is :head(index, _)
     and ticks_until_under(game.lamp, game.ghosts[index], 0) is not none
 
-  // The ghost itself got from under the lamp to the door in time, and no faster than a run.
+  // The ghost itself got from under the lamp to the door by the last tick, and no faster than a
+  // run.
   if game.lamp.perch is :head(index, tick) {
     path = game.ghosts[index].path
     no_faster_than_a_run(path, tick, path.size - 1)

@@ -16,7 +16,6 @@ pub fn Ghost.new(take path: List<Spot>) -> Ghost {
 
 // The stair is endless for a ghost too, so after the end of its lap it begins again.
 pub fn Ghost.at(self, tick: Size) -> Spot {
-  claim if tick < @path.size { result == @path[tick] }
   claim result == @path[tick % @path.size]
 
   @path[tick % @path.size]

@@ -38,8 +38,8 @@ pub fn Lamp.is_touched_from(self, body: Spot) -> Bool {
 }
 
 // Whether this body's head is straight below the lamp's foot, by no more than one jump.
-pub fn Lamp.is_in_reach_of(self, body: Spot) -> Bool {
-  body.x == @spot.x and 0 <= @spot.y - body.head() <= jump_height
+pub fn is_under_lamp(body: Spot, lamp: Lamp) -> Bool {
+  body.x == lamp.spot.x and 0 <= lamp.spot.y - body.head() <= jump_height
 }
 
 // The spec's rule. The jump is measured from the perch to the feet, so there's a body to spare.
@@ -66,7 +66,7 @@ spec fn was_still(path: [Spot], tick: Int) -> Bool {
   8 <= tick < path.size and every earlier in tick - 8..tick { path[earlier].x == path[tick].x }
 }
 
-spec fn ends_at_door_in_time(path: [Spot]) -> Bool {
+spec fn ends_at_door_by_last_tick(path: [Spot]) -> Bool {
   0 < path.size <= 401 and path[path.size - 1].x == 552 and every body in path { body.x <= 552 }
 }
 
@@ -101,7 +101,7 @@ pub fn Lamp.next(self, ghosts: [Ghost], edit rng: Rng) -> Lamp {
   proved require @height() >= first_height
   proved require ghosts[ghosts.size - 1].path[0] == stair.start
   proved require is_unbroken(ghosts[ghosts.size - 1].path)
-  proved require ends_at_door_in_time(ghosts[ghosts.size - 1].path)
+  proved require ends_at_door_by_last_tick(ghosts[ghosts.size - 1].path)
   claim is_within_one_jump(result, ghosts)
   claim result.height() == @height() + rise
   claim result.perch is :head(_, tick) and tick < 400
@@ -197,7 +197,7 @@ fn choices(ghosts: [Ghost], height: Int) -> List<Lamp> {
       invariant has_each_place(lamps, index, ghost.path[..tick], height)
 
       lamp = Lamp { spot: spot_above(body.x, height), perch: :head(index, tick) }
-      if tick < lap_ticks and lamp.is_in_reach_of(body) { lamps.push(lamp) }
+      if tick < lap_ticks and is_under_lamp(body, lamp) { lamps.push(lamp) }
     }
   }
 
