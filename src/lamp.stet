@@ -106,6 +106,10 @@ pub fn Lamp.next(self, ghosts: [Ghost], edit rng: Rng) -> Lamp {
   claim result.height() == @height() + rise
   claim result.perch is :head(_, tick) and tick < 400
 
+  // There's always a place to choose. The other claims are only about calls that return, so they'd
+  // hold without this.
+  claim before Rng.choice<Lamp>(_, candidates) { not candidates.is_empty() }
+
   // Whoever gets onto that head touches the lamp, at once or at the top of a jump.
   claim result.perch is :head(ghost, tick) and any lift in [0, jump_height] {
     body = ghosts[ghost].path[tick]
@@ -129,8 +133,8 @@ pub fn Lamp.next(self, ghosts: [Ghost], edit rng: Rng) -> Lamp {
   height = @height() + rise
   places = choices(ghosts, height)
 
-  // There's always a place. A ghost that took its lamp on the timer's last tick was at the door, so
-  // a tick earlier it was on the same step, and high enough.
+  // The newest ghost gives a place. If it took its lamp on the timer's last tick it was at the
+  // door, so a tick earlier it was on the same step, and high enough.
   spec newest = ghosts[ghosts.size - 1].path
   spec taken_at = newest.find_where(body => @is_touched_from(body)) else 0
   proof some_head_is_under(height, newest, min(taken_at, 399))
