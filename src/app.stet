@@ -51,7 +51,7 @@ pub fn App.looked_at(self) -> Size? {
 
 pub fn App.steer(edit self, move: Move) {
   proved require @mode is not :looking(_)
-  claim @game.ghosts == old @game.ghosts and @game.trail == old @game.trail
+  claim @game.ghosts == old @game.ghosts and @game.history == old @game.history
   claim identical(self, App { ..old self, game: @game, mode: @mode })
 
   if @is_resting() { return }
@@ -118,8 +118,10 @@ pub fn App.rewind_target(self) -> Size? {
 
 pub fn App.rewind(edit self) {
   // It goes back to the past tick that's shown and costs exactly one, or else it does nothing.
-  claim if old @mode is :looking(tick) and tick < (old @game.trail).size - 1 and old @rewinds > 0 {
-    @game.trail == (old @game.trail)[..tick + 1]
+  claim if old @mode is :looking(tick)
+      and tick < (old @game.history).size - 1
+      and old @rewinds > 0 {
+    @game.history == (old @game.history)[..tick + 1]
       and @rewinds == old @rewinds - 1
       and @has_rewound_this_lap
       and @mode is :paused

@@ -105,7 +105,7 @@ fn Twins.wait(edit self, ticks: Size) {
 fn Twins.compare(self) {
   (real, model) = (@player.app.game, @diary.game)
   expect real.phase == model.phase and real.replay_tick == model.replay_tick
-  expect real.climber == model.climber and real.trail == model.trail
+  expect real.climber == model.climber and real.history == model.history
   expect real.lamp == model.lamp and real.taken_at == model.taken_at
   expect real.ghosts == model.ghosts and real.trophies == model.trophies
   expect @player.app.rewinds == @diary.rewinds and @player.app.looked_at() == @diary.shown

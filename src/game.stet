@@ -1,6 +1,6 @@
 // The laps, their lamps, the timer and the ghosts that the laps leave behind.
 import random { Rng }
-import ./climber { Climber, Move, is_unbroken, overlap }
+import ./climber { Climber, Move, is_one_move, is_unbroken, overlap }
 import ./ghost { Ghost }
 import ./lamp { Lamp, first_height, has_moved_on, is_within_one_jump }
 import ./stair { Spot, body_height, body_width }
@@ -13,35 +13,36 @@ pub type Phase = ready | climbing | over
 pub data Trophy { spot: Spot, taken_at: Size }
 
 pub type Game {
+  // What one lap hands on to the next. There's a ghost and a trophy for each finished lap, oldest
+  // first.
+  pub readonly ghosts: List<Ghost>,
+  pub readonly trophies: List<Trophy>,
+  pub readonly lamp: Lamp,
+  rng: Rng,
+
+  // The rest belongs to this lap alone, and its defaults are a fresh lap.
   pub readonly phase: Phase = :ready,
   pub readonly climber: Climber = Climber.new(),
-  // One for each finished lap, oldest first.
-  pub readonly ghosts: List<Ghost> = [],
-  // Where the climber has been on each tick of this lap.
-  pub readonly trail: List<Spot> = [stair.start],
-  // The whole climber as each of those ticks left it, before any later move, for a rewind.
-  history: List<Climber> = [Climber.new()],
-  pub readonly lamp: Lamp,
+  // The climber as each tick of this lap left it, before any later move.
+  pub readonly history: List<Climber> = [Climber.new()],
   // The tick on which this lap's lamp was taken, which opens the door.
   pub readonly taken_at: Size? = none,
-  pub readonly trophies: List<Trophy> = [],
-  // How far the procession has got, once the game is over.
+  // How far the procession has got, once the timer has beaten this lap.
   pub readonly replay_tick: Size = 0,
-  rng: Rng,
 }
-  // The trail runs from the first step to where the climber is now.
-  claim not @trail.is_empty()
-    and @trail[0] == stair.start
-    and @trail[@trail.size - 1] == @climber.spot
-  claim if @phase is :ready { @trail.size == 1 }
-  claim @history.size == @trail.size and every tick, past in @history { past.spot == @trail[tick] }
+  // The history runs from the first step to where the climber is now.
+  claim not @history.is_empty()
+    and @history[0].spot == stair.start
+    and @history[@history.size - 1].spot == @climber.spot
+  claim if @phase is :ready { @history.size == 1 }
 
   // Nobody leaps, in this lap or in any that's replayed.
-  claim is_unbroken(@trail) and every ghost in @ghosts { is_unbroken(ghost.path) }
+  claim every tick in 1..@history.size { is_one_move(@history[tick - 1].spot, @history[tick].spot) }
+  claim every ghost in @ghosts { is_unbroken(ghost.path) }
 
   // The game is over exactly when the lap's time is used up.
-  claim @trail.size - 1 <= 400 and (@phase is :over) == (@trail.size - 1 == 400)
-  claim @replay_tick < @trail.size and (@phase is :over or @replay_tick == 0)
+  claim @history.size - 1 <= 400 and (@phase is :over) == (@history.size - 1 == 400)
+  claim @replay_tick < @history.size and (@phase is :over or @replay_tick == 0)
 
   // The lamp is within one jump of a step or a head, and every head gets there within a lap's time.
   claim is_within_one_jump(@lamp, @ghosts)
@@ -63,11 +64,13 @@ pub type Game {
 
   // A lamp counts as taken exactly when the climber has touched it.
   claim if @taken_at is none {
-    every spot in @trail { not @lamp.is_touched_from(spot) }
+    every past in @history { not @lamp.is_touched_from(past.spot) }
   }
-  claim if @taken_at is some(tick) { tick < @trail.size and @lamp.is_touched_from(@trail[tick]) }
   claim if @taken_at is some(tick) {
-    every earlier, spot in @trail { earlier >= tick or not @lamp.is_touched_from(spot) }
+    tick < @history.size and @lamp.is_touched_from(@history[tick].spot)
+  }
+  claim if @taken_at is some(tick) {
+    every earlier, past in @history { earlier >= tick or not @lamp.is_touched_from(past.spot) }
   }
 
 spec fn is_whole_lap(path: [Spot], trophy: Trophy) -> Bool {
@@ -81,14 +84,13 @@ spec fn is_whole_lap(path: [Spot], trophy: Trophy) -> Bool {
 
 // Whether no move has been made since the latest tick of this lap, or since its start.
 pub spec fn Game.is_just_after_tick(self) -> Bool {
-  @climber == @history[@trail.size - 1]
-    and @phase == if @trail.size == 1 { Phase.ready } else { Phase.climbing }
+  @climber == @history[@history.size - 1]
+    and @phase == if @history.size == 1 { Phase.ready } else { Phase.climbing }
 }
 
 // Whether this is the same lap of the same game as `earlier`, and has kept all of its ticks.
 pub spec fn Game.continues(self, earlier: Game) -> Bool {
-  earlier.trail.is_prefix_of(@trail)
-    and earlier.history.is_prefix_of(@history)
+  earlier.history.is_prefix_of(@history)
     and @lamp == earlier.lamp
     and @ghosts == earlier.ghosts
     and @trophies == earlier.trophies
@@ -101,17 +103,22 @@ pub fn Game.new(seed: Int) -> Game {
 
   var rng = random.new(seed)
   first_lamp = lamp.first(edit rng)
-  Game { lamp: first_lamp, rng }
+  Game { ghosts: [], trophies: [], lamp: first_lamp, rng }
 }
 
 // How many ticks of this lap have passed.
-pub fn Game.tick(self) -> Size { @trail.size - 1 }
+pub fn Game.tick(self) -> Size { @history.size - 1 }
+
+pub fn Game.spot_on(self, tick: Size) -> Spot { @history[tick].spot }
+
+// Where the climber has been on each tick of this lap.
+pub fn Game.trail(self) -> List<Spot> { @history.map(past => past.spot) }
 
 // Whether the lamp has been taken, and was by this tick.
 pub fn Game.has_lamp_on(self, tick: Size) -> Bool { @taken_at is some(taken) and taken <= tick }
 
 pub fn Game.steer(edit self, move: Move) {
-  claim @ghosts == old @ghosts and @trail == old @trail and @lamp == old @lamp
+  claim @ghosts == old @ghosts and @history == old @history and @lamp == old @lamp
 
   // Any move starts the clock, and none disturbs the procession.
   claim if old @phase is :over { identical(self, old self) } else { @phase is :climbing }
@@ -124,13 +131,12 @@ pub fn Game.steer(edit self, move: Move) {
 // Makes an earlier tick of this lap the present, even if the timer has won.
 pub fn Game.rewind(edit self, tick: Size) {
   proved require tick < @tick()
-  claim @ghosts == old @ghosts and @lamp == old @lamp and @trail == (old @trail)[..tick + 1]
+  claim @ghosts == old @ghosts and @lamp == old @lamp and @history == (old @history)[..tick + 1]
   claim @is_just_after_tick() and (old self).continues(self)
 
   if not @has_lamp_on(tick) { @taken_at = none }
   @phase = if tick == 0 { :ready } else { :climbing }
   @climber = @history[tick]
-  @trail.truncate(tick + 1)
   @history.truncate(tick + 1)
   @replay_tick = 0
 }
@@ -139,33 +145,33 @@ pub fn Game.rewind(edit self, tick: Size) {
 // beat.
 pub fn Game.procession(self) -> List<Spot> {
   require @phase is :over
-  claim result.size == @ghosts.size + 1 and result[@ghosts.size] == @trail[@replay_tick]
+  claim result.size == @ghosts.size + 1 and result[@ghosts.size] == @history[@replay_tick].spot
   claim every index, ghost in @ghosts {
     result[index] == ghost.path[@replay_tick % ghost.path.size]
   }
 
-  @ghosts.map(ghost => ghost.at(@replay_tick)) + [@trail[@replay_tick]]
+  @ghosts.map(ghost => ghost.at(@replay_tick)) + [@spot_on(@replay_tick)]
 }
 
 pub fn Game.advance(edit self) {
   // Nothing changes a ghost or takes one away.
   claim @ghosts.size >= (old @ghosts).size and @ghosts[..(old @ghosts).size] == old @ghosts
   claim if old @phase is not :climbing {
-    @ghosts == old @ghosts and @trail == old @trail and @phase == old @phase
+    @ghosts == old @ghosts and @history == old @history and @phase == old @phase
   }
 
   // The procession starts at tick 0, and goes through every tick of the lost lap before it repeats.
   claim @replay_tick
     == if old @phase is :over and old @replay_tick < 400 { old @replay_tick + 1 } else { 0 }
 
-  // Each tick of a lap is recorded. It's added to the trail, or it ends the lap and completes a
+  // Each tick of a lap is recorded. It's added to the history, or it ends the lap and completes a
   // ghost.
   claim if old @phase is :climbing {
     if @ghosts.size == (old @ghosts).size {
-      @trail == old @trail + [@climber.spot] and @lamp == old @lamp
+      @history == old @history + [@climber] and @lamp == old @lamp
     } else {
       @ghosts.size == (old @ghosts).size + 1
-        and is_winning_lap(@ghosts[@ghosts.size - 1].path, old @trail, old @lamp)
+        and is_winning_lap(@ghosts[@ghosts.size - 1].path, old @history, old @lamp)
         and @phase is :ready
         and @climber.spot == stair.start
     }
@@ -185,7 +191,7 @@ pub fn Game.advance(edit self) {
   // Every ghost is solid on every tick, however many there are.
   claim if old @phase is :climbing {
     every ghost in old @ghosts {
-      is_solid(ghost.path, (old @trail).size, old @climber.spot, @latest_spot())
+      is_solid(ghost.path, (old @history).size, old @climber.spot, @latest_spot())
     }
   }
 
@@ -197,7 +203,7 @@ pub fn Game.advance(edit self) {
       and 0 <= aim <= stair.last_x
       and old @climber.spot.y >= stair.floor_under(aim) {
     any ghost in old @ghosts {
-      there = ghost.path[(old @trail).size % ghost.path.size]
+      there = ghost.path[(old @history).size % ghost.path.size]
       (there.x - aim).abs() < body_width
         and (there.y - old @climber.spot.y).abs() < body_height + 12
     }
@@ -205,17 +211,22 @@ pub fn Game.advance(edit self) {
 
   match @phase {
     :ready => {}
-    :climbing => @climb()
-    :over => @replay_tick = (@replay_tick + 1) % @trail.size
+    :climbing => {
+      @climb()
+
+      // The door counts even on the timer's last tick.
+      if @taken_at is some(taken_at) and @climber.spot.is_at_door() { @begin_next_lap(taken_at) }
+    }
+    :over => @replay_tick = (@replay_tick + 1) % @history.size
   }
 }
 
-// Whether `path` is `trail` and one more spot, touches the lamp, and ends at the door.
-spec fn is_winning_lap(path: [Spot], trail: [Spot], goal: Lamp) -> Bool {
-  path.size == trail.size + 1
-    and path[..trail.size] == trail
-    and path[trail.size].x == 552
-    and 112 <= path[trail.size].y < 160
+// Whether `path` has the spots of `history` and one more, touches the lamp, and ends at the door.
+spec fn is_winning_lap(path: [Spot], history: [Climber], goal: Lamp) -> Bool {
+  path.size == history.size + 1
+    and (every tick, past in history { path[tick] == past.spot })
+    and path[history.size].x == 552
+    and 112 <= path[history.size].y < 160
     and any spot in path { goal.is_touched_from(spot) }
 }
 
@@ -243,23 +254,26 @@ spec fn is_solid(path: [Spot], tick: Int, was: Spot, now: Spot) -> Bool {
     and (not was_beside or not is_deeper or now.x == was.x)
 }
 
+// Plays one tick of the lap, and records it.
 fn Game.climb(edit self) {
   proved require @phase is :climbing
 
   @climber.advance(@ghosts.map(ghost => ghost.motion_after(@tick())))
-  tick = @trail.size
-  @trail.push(@climber.spot)
+  tick = @history.size
   @history.push(@climber)
   if @taken_at is none and @lamp.is_touched_from(@climber.spot) { @taken_at = tick }
-  if @taken_at is some(taken_at) and @climber.spot.is_at_door() {
-    prove taken_at < @trail.size and @lamp.is_touched_from(@trail[taken_at])
-    prove @trail[0] == stair.start and is_unbroken(@trail)
-    @ghosts.push(Ghost.new(@trail))
-    @trophies.push(Trophy { spot: @lamp.spot, taken_at })
-    @lamp = @lamp.next(@ghosts, edit @rng)
-    (@phase, @climber, @trail, @taken_at) = (:ready, Climber.new(), [stair.start], none)
-    @history = [@climber]
-  } else if tick == lap_ticks {
-    @phase = :over
-  }
+  if tick == lap_ticks { @phase = :over }
+}
+
+// The finished lap leaves a ghost and a trophy, and a fresh one begins under the next lamp.
+fn Game.begin_next_lap(edit self, taken_at: Size) {
+  proved require @taken_at == taken_at and @climber.spot.is_at_door()
+
+  ghost = Ghost.new(@trail())
+  trophy = Trophy { spot: @lamp.spot, taken_at }
+  prove is_whole_lap(ghost.path, trophy)
+
+  (ghosts, trophies) = (@ghosts + [ghost], @trophies + [trophy])
+  next_lamp = @lamp.next(ghosts, edit @rng)
+  self = Game { ghosts, trophies, lamp: next_lamp, rng: @rng }
 }

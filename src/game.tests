@@ -27,7 +27,7 @@ test "the timer wins after 20 seconds, and then keys do nothing" {
   game.advance()
   game.steer(:right)
   game.advance()
-  expect game.phase is :over and game.trail.size == 401 and game.ghosts.is_empty()
+  expect game.phase is :over and game.trail().size == 401 and game.ghosts.is_empty()
 }
 
 test "reaching the top on the very last tick counts" {
@@ -128,7 +128,7 @@ test "the door stays shut without the lamp" {
     game.advance()
   }
 
-  expect game.trail.any(spot => spot.is_at_door())
+  expect game.trail().any(spot => spot.is_at_door())
   expect game.phase is :over and game.ghosts.is_empty()
 }
 
@@ -185,7 +185,7 @@ test "the procession replays every lap together, the lost one too, and then begi
 
 fn Game.expect_same_as(self, other: Game) {
   expect @phase == other.phase and @replay_tick == other.replay_tick
-  expect @climber == other.climber and @trail == other.trail and @history == other.history
+  expect @climber == other.climber and @history == other.history
   expect @lamp == other.lamp and @taken_at == other.taken_at
   expect @ghosts == other.ghosts and @trophies == other.trophies
   var rng = copy @rng, other_rng = copy other.rng

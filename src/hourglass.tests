@@ -166,7 +166,7 @@ test "a rewind hangs in the air until a move, and keeps a jump key that was wait
   var player = Player.new(seed: 7)
   player.press(" ", 17)
   player.press(" ", 13)
-  expect player.app.game.trail[19].y == 0 and player.app.game.trail[20].y == 9
+  expect player.app.game.spot_on(19).y == 0 and player.app.game.spot_on(20).y == 9
 
   player.rewind_to(tick)
   player.press("", 50)
@@ -174,7 +174,7 @@ test "a rewind hangs in the air until a move, and keeps a jump key that was wait
   expect player.line(0).contains("Rewinds 2") and player.line(1).starts_with("Jump")
 
   player.press(down_key, 30 - tick)
-  trail = player.app.game.trail
+  trail = player.app.game.trail()
   expect trail[18].y > 0 and trail[19].y == 0 and trail[20].y == height_on_20
   expect trail[19..].all(spot => spot.y == 0) == (tick == 17)
 }

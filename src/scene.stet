@@ -44,7 +44,7 @@ fn draw_lap(edit frame: Frame, game: Game, looked_at: Size?) {
   // Every ghost is drawn where it was on this tick of its lap, however many there are.
   claim every ghost in game.ghosts {
     any draw_body(_, at, _) returned _ {
-      at == ghost.path[(looked_at else (game.trail.size - 1)) % ghost.path.size]
+      at == ghost.path[(looked_at else (game.history.size - 1)) % ghost.path.size]
     }
   }
 
@@ -53,7 +53,7 @@ fn draw_lap(edit frame: Frame, game: Game, looked_at: Size?) {
   // Only the ghosts go on into the future.
   tick = looked_at else game.tick()
   lived_tick = min(tick, game.tick())
-  spot = game.trail[lived_tick]
+  spot = game.spot_on(lived_tick)
   has_lamp = game.has_lamp_on(lived_tick)
 
   var picture = backdrop(frame, followed_on(game, tick), headroom: 14)
@@ -78,7 +78,7 @@ fn draw_lap(edit frame: Frame, game: Game, looked_at: Size?) {
 
 // The screen follows the climber, except that in the future it follows an untaken lamp's ghost.
 fn followed_on(game: Game, tick: Size) -> Spot {
-  if tick <= game.tick() { return game.trail[tick] }
+  if tick <= game.tick() { return game.spot_on(tick) }
   match (game.taken_at, game.lamp.perch) {
     (none, :head(index, _)) => game.ghosts[index].at(tick)
     else => game.climber.spot
@@ -147,7 +147,7 @@ fn draw_procession(edit frame: Frame, game: Game) {
     any draw_body(_, at, _) returned _ { at == ghost.path[game.replay_tick % ghost.path.size] }
   }
 
-  claim any draw_body(_, at, _) returned _ { at == game.trail[game.replay_tick] }
+  claim any draw_body(_, at, _) returned _ { at == game.history[game.replay_tick].spot }
 
   walkers = game.procession()
   highest = walkers.max_by(spot => spot.y) else panic("there's always one lap")

@@ -99,12 +99,12 @@ fn paint_ghosts(edit figures: Map<Place, Color>, game: Game, tick: Size) {
 fn lap_figures(game: Game, tick: Size) -> Map<Place, Color> {
   var figures = Map<Place, Color>()
   paint_ghosts(edit figures, game, tick)
-  has_lamp = game.trail.any(spot => game.lamp.is_touched_from(spot))
+  has_lamp = game.trail().any(spot => game.lamp.is_touched_from(spot))
   if not has_lamp { paint_lamp(edit figures, game.lamp.spot, gold) }
-  paint_body(edit figures, game.trail[tick], if has_lamp { gold } else { white })
+  paint_body(edit figures, game.history[tick].spot, if has_lamp { gold } else { white })
 
   // The arrow over the climber hides whatever is in its cell.
-  (x, y) = cell_over(game.trail[tick])
+  (x, y) = cell_over(game.history[tick].spot)
   figures.retain((place, _) => place != (x, y) and place != (x, y + 1))
   figures
 }
@@ -116,7 +116,7 @@ test "on each tick of a lap, every ghost, the lamp and the climber are drawn whe
     bot.play(edit game, moves, ticks: 0)
     shot = Shot.of(game)
     expect shot.figures() == lap_figures(game, tick)
-    expect shot.places_of('▾') == [cell_over(game.trail[tick])]
+    expect shot.places_of('▾') == [cell_over(game.history[tick].spot)]
     game.advance()
   }
 }
@@ -231,7 +231,7 @@ test "a small screen shows a part of the same scene, with the climber and room f
     [(x, y)] = shot.places_of('▾') else panic("the climber is out of view")
     (whole_x, whole_y) = cell_over(game.climber.spot)
     var in_view = Map<Place, Color>()
-    for (across, up), color in lap_figures(game, game.trail.size - 1) {
+    for (across, up), color in lap_figures(game, game.tick()) {
       place = (across - whole_x + x, up - whole_y + y)
       if 0 <= place.0 < 30 and 0 <= place.1 < 20 { in_view[place] = color }
     }
@@ -244,13 +244,13 @@ test "a small screen shows a part of the same scene, with the climber and room f
 // The procession on this tick. Each lamp is lit from the first tick on which its lap touched it.
 fn procession_figures(game: Game, lamps: [Lamp], tick: Size) -> Map<Place, Color> {
   var figures = Map<Place, Color>()
-  for lap, path in game.ghosts.map(ghost => ghost.path) + [game.trail] {
+  for lap, path in game.ghosts.map(ghost => ghost.path) + [game.trail()] {
     is_lit = path.first_items(tick + 1).any(spot => lamps[lap].is_touched_from(spot))
     paint_lamp(edit figures, lamps[lap].spot, if is_lit { gold } else { gray })
   }
 
   paint_ghosts(edit figures, game, tick)
-  paint_body(edit figures, game.trail[tick], white)
+  paint_body(edit figures, game.history[tick].spot, white)
   figures
 }
 
@@ -411,7 +411,7 @@ type Light = lit | unlit
 // For each cell that should have an arrow on this tick of the procession, the lamps that it points
 // to, oldest first.
 fn lamps_above(game: Game, tick: Size, columns: Int, rows: Int) -> Map<Place, List<Light>> {
-  paths = game.ghosts.map(ghost => ghost.path) + [game.trail]
+  paths = game.ghosts.map(ghost => ghost.path) + [game.trail()]
   walkers = paths.map(path => path[tick % path.size])
   highest = walkers.max_by(spot => spot.y) else panic("there's always one lap")
 
