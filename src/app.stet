@@ -14,16 +14,19 @@ const max_rewinds = 3
 pub type Mode = playing | looking(tick: Size) | paused
 
 pub type App {
-  pub game: Game,
-  pub readonly mode: Mode = :playing,
-  // These two are kept out of the game, so that a rewind can't take them back.
-  pub readonly rewinds: Int = max_rewinds,
-  has_rewound_this_lap: Bool = false,
+  // What one game hands on to the next.
   seed: Int,
   // Whether every game has the same seed. Otherwise each has the one after the last game's.
   keeps_seed: Bool,
   best_before: Size = 0,
+
+  // The rest belongs to this game alone, and `App.new` makes it afresh.
+  pub readonly game: Game,
+  pub readonly mode: Mode = :playing,
   rest_ticks_left: Size = 0,
+  // These two are kept out of `game`, so that a rewind can't take them back.
+  pub readonly rewinds: Int = max_rewinds,
+  has_rewound_this_lap: Bool = false,
 }
   claim if @mode is :looking(tick) { tick <= 400 }
   claim 0 <= @rewinds <= 3
@@ -36,7 +39,7 @@ pub fn App.new(seed: Int, keeps_seed: Bool = false) -> App {
   claim result.seed == seed and result.keeps_seed == keeps_seed
   claim identical(result.game, Game.new(seed))
 
-  App { game: Game.new(seed), seed, keeps_seed }
+  App { seed, keeps_seed, game: Game.new(seed) }
 }
 
 // The most laps that any game of this sitting has finished.
@@ -145,8 +148,6 @@ pub fn App.restart(edit self) {
   // Nothing of an earlier game has a say in this one's lamps.
   claim identical(@game, Game.new(@seed))
 
-  @best_before = @best()
-  if not @keeps_seed { @seed = @seed +% 1 }
-  @game = Game.new(@seed)
-  (@rewinds, @has_rewound_this_lap) = (max_rewinds, false)
+  seed = if @keeps_seed { @seed } else { @seed +% 1 }
+  self = App { ..App.new(seed, @keeps_seed), best_before: @best() }
 }
