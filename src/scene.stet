@@ -1,8 +1,9 @@
 // What the stair and those on it look like.
-import extra/tui { Color, Frame, Style }
+import extra/tui { Color, Frame }
 import ./game { Game }
-import ./picture { Picture, sky }
+import ./picture { Picture }
 import ./stair { Spot, pixel }
+import ./title
 
 const climber_color = Color.numbered(231)
 
@@ -19,14 +20,6 @@ const shut_door: List<Text> = [".###.", "#.#.#", "#.#.#", "#####", "#.#.#", "#.#
 const lantern: List<Text> = [".#.", "###"]
 const standing: List<Text> = [".#.", "###", ".#.", "#.#"]
 const striding: List<Text> = [".#.", "###", ".#.", ".##"]
-
-const title: List<Text> = [
-  " T H E   C R O W D E D   E N D L E S S   S T A I R ",
-  "",
-  " The top leads back to the bottom, and every lap leaves a ghost. ",
-  " The lamps get higher, and only the ghosts' heads will get you there. ",
-  " So jump on the spot now and then: a later you will ride that jump. ",
-]
 
 // How many pixels of stone show under the first step.
 const ground_depth = 2
@@ -69,11 +62,14 @@ fn draw_lap(edit frame: Frame, game: Game, looked_at: Size?) {
   draw_body(edit picture, spot, if has_lamp { lamp_color } else { climber_color })
 
   // This picks the climber out of the crowd, even without colors.
-  picture.badge(to_pixels(spot.x) + 1, to_pixels(spot.head()) + 1, "▾", climber_color)
+  (x, y) = over_head(spot)
+  picture.badge(x, y, "▾", climber_color)
   if not has_lamp { draw_side_arrow(edit picture, game.lamp.spot) }
   picture.show(edit frame)
   is_first_screen = game.phase is :ready and game.ghosts.is_empty() and looked_at is none
-  if is_first_screen and has_room_for_title(frame, picture, game) { draw_title(edit frame) }
+  if is_first_screen {
+    title.draw(edit frame, lamp_color, kept_clear: cells_to_see(picture, game))
+  }
 }
 
 // The screen follows the climber, except that in the future it follows an untaken lamp's ghost.
@@ -91,29 +87,19 @@ fn draw_hint(edit picture: Picture, game: Game, tick: Size) {
   ghost = game.ghosts[index]
   draw_body(edit picture, ghost.at(perch_tick), shadow_color)
 
-  now = ghost.at(tick)
-  picture.mark(to_pixels(now.x) + 1, to_pixels(now.head()) + 1, "{index + 1}", ghost_color(index))
+  (x, y) = over_head(ghost.at(tick))
+  picture.mark(x, y, "{index + 1}", ghost_color(index))
 }
 
-// The cell in which one line of the title begins.
-fn title_corner(frame: Frame, index: Size) -> (Int, Int) {
-  ((frame.columns - title[index].size) / 2, 1 + index)
-}
+// The pixel that a body's ▾ or number goes on.
+fn over_head(body: Spot) -> (Int, Int) { (to_pixels(body.x) + 1, to_pixels(body.head()) + 1) }
 
-// Whether all of the title's words fit, clear of the lamp, the climber and the climber's arrow.
-fn has_room_for_title(frame: Frame, picture: Picture, game: Game) -> Bool {
-  climber = game.climber.spot
-  kept_clear = cells_of(picture, game.lamp.spot, lantern)
-    + cells_of(picture, climber, standing)
-    + [picture.cell_of(to_pixels(climber.x) + 1, to_pixels(climber.head()) + 1)]
-
-  for index, line in title {
-    (left, row) = title_corner(frame, index)
-    if row >= frame.rows or line.trim().size > frame.columns { return false }
-    if kept_clear.any(((x, y)) => y == row and left <= x < left + line.size) { return false }
-  }
-
-  true
+// The cells of the lamp, the climber and the climber's ▾.
+fn cells_to_see(picture: Picture, game: Game) -> List<(Int, Int)> {
+  (x, y) = over_head(game.climber.spot)
+  cells_of(picture, game.lamp.spot, lantern)
+    + cells_of(picture, game.climber.spot, standing)
+    + [picture.cell_of(x, y)]
 }
 
 // The cells under the box around a shape.
@@ -126,19 +112,6 @@ fn cells_of(picture: Picture, spot: Spot, shape: [Text]) -> List<(Int, Int)> {
   }
 
   cells
-}
-
-fn draw_title(edit frame: Frame) {
-  for index, line in title {
-    style = Style {
-      color: if index == 0 { lamp_color } else { :numbered(250) },
-      background: sky,
-      bold: index == 0,
-    }
-
-    (left, row) = title_corner(frame, index)
-    frame.put(left, row, line, style)
-  }
 }
 
 // Each lamp lights up again as its own lap reaches it.

@@ -1,8 +1,10 @@
 // These tests read the pixels back from a frame, and set them beside what the game has recorded.
 // They have their own shapes, colors and numbers.
+import extra/tui { Style }
 import ./bot { game_after }
 import ./climber { Move }
 import ./lamp { Lamp }
+import ./picture { sky }
 
 type Place = (Int, Int)
 
@@ -372,12 +374,12 @@ test "the title shows exactly when all of it fits, and it covers neither the lam
       for rows in 0..=18 {
         bare = frame_of(begun, (columns, rows))
         var titled = copy bare
-        for row, line in title {
+        for row, line in title.lines {
           titled.put((columns - line.size) / 2, 1 + row, line, Style {})
         }
 
         (before, after) = (Shot.of_frame(bare), Shot.of_frame(titled))
-        has_room = title.all(line => titled.text().contains(line.trim()))
+        has_room = title.lines.all(line => titled.text().contains(line.trim()))
           and after.figures() == before.figures()
           and after.places_of('▾') == before.places_of('▾')
         expect frame_of(game, (columns, rows)).text()
