@@ -47,24 +47,30 @@ fn draw_lap(edit frame: Frame, game: Game, looked_at: Size?) {
   tick = looked_at else game.tick()
   lived_tick = min(tick, game.tick())
   spot = game.spot_on(lived_tick)
-  has_lamp = game.has_lamp_on(lived_tick)
 
+  // Each thing covers those that were drawn before it.
   var picture = backdrop(frame, followed_on(game, tick), headroom: 14)
-  draw_doors(edit picture, is_open: has_lamp)
-  if not has_lamp { draw_hint(edit picture, game, tick) }
-  for index, ghost in game.ghosts { draw_body(edit picture, ghost.at(tick), ghost_color(index)) }
-  if not has_lamp {
+  if game.has_lamp_on(lived_tick) {
+    draw_doors(edit picture, is_open: true)
+    draw_ghosts(edit picture, game, tick)
+
+    // The climber shines with the lamp, once it's taken.
+    draw_climber(edit picture, spot, lamp_color)
+  } else {
+    // A shadow mustn't hide a real ghost, and no ghost may hide the lamp or its arrow.
+    draw_doors(edit picture, is_open: false)
+    draw_shadow_and_number(edit picture, game, tick)
+    draw_ghosts(edit picture, game, tick)
     draw_lamp(edit picture, game.lamp.spot, lived_tick)
-    draw_top_arrow(edit picture, game.lamp.spot, lamp_color)
+
+    // The climber covers an arrow that's in the lamp's own column, but nothing covers one that's
+    // held at the screen's side.
+    is_aside = is_off_to_side(picture, game.lamp.spot)
+    if not is_aside { draw_arrow(edit picture, game.lamp.spot, lamp_color) }
+    draw_climber(edit picture, spot, climber_color)
+    if is_aside { draw_arrow(edit picture, game.lamp.spot, lamp_color) }
   }
 
-  // The climber shines with the lamp, once it's taken.
-  draw_body(edit picture, spot, if has_lamp { lamp_color } else { climber_color })
-
-  // This picks the climber out of the crowd, even without colors.
-  (x, y) = over_head(spot)
-  picture.badge(x, y, "▾", climber_color)
-  if not has_lamp { draw_side_arrow(edit picture, game.lamp.spot) }
   picture.show(edit frame)
   is_first_screen = game.phase is :ready and game.ghosts.is_empty() and looked_at is none
   if is_first_screen {
@@ -81,8 +87,19 @@ fn followed_on(game: Game, tick: Size) -> Spot {
   }
 }
 
-// Numbers the ghost that the lamp was hung for, and draws a shadow where it will be.
-fn draw_hint(edit picture: Picture, game: Game, tick: Size) {
+fn draw_ghosts(edit picture: Picture, game: Game, tick: Size) {
+  for index, ghost in game.ghosts { draw_body(edit picture, ghost.at(tick), ghost_color(index)) }
+}
+
+// The ▾ picks the climber out of the crowd, even without colors.
+fn draw_climber(edit picture: Picture, spot: Spot, color: Color) {
+  draw_body(edit picture, spot, color)
+  (x, y) = over_head(spot)
+  picture.badge(x, y, "▾", climber_color)
+}
+
+// Draws a shadow where the lamp's ghost will be under it, and numbers that ghost where it is now.
+fn draw_shadow_and_number(edit picture: Picture, game: Game, tick: Size) {
   :head(index, perch_tick) = game.lamp.perch else return
   ghost = game.ghosts[index]
   draw_body(edit picture, ghost.at(perch_tick), shadow_color)
@@ -148,9 +165,11 @@ fn draw_replayed_lamps(edit picture: Picture, game: Game) {
     }
   }
 
-  // The arrows go over every lamp and chain, and a lit one over an unlit one.
+  // The arrows go over every lamp and chain, and a lit one over an unlit one. Nobody is looking for
+  // these lamps, so those that are off to a side get none.
   for (spot, is_lit) in lamps.sorted_by(((_, is_lit)) => is_lit) {
-    draw_top_arrow(edit picture, spot, if is_lit { lamp_color } else { unlit_color })
+    if is_off_to_side(picture, spot) { continue }
+    draw_arrow(edit picture, spot, if is_lit { lamp_color } else { unlit_color })
   }
 }
 
@@ -224,25 +243,23 @@ fn draw_lamp(edit picture: Picture, spot: Spot, tick: Size) {
   picture.mark(x + 1 + spread, y, ")", glow_color)
 }
 
-// A lamp that's too high to see is shown by an arrow at the top of the screen, which covers
-// whatever has been drawn there.
-fn draw_top_arrow(edit picture: Picture, spot: Spot, color: Color) {
-  (x, y) = (to_pixels(spot.x), to_pixels(spot.y))
-  if y >= picture.top() { picture.badge(x + 1, picture.top() - 1, "▲", color) }
+// Whether the middle of the lamp at this spot is to the left or the right of the screen.
+fn is_off_to_side(picture: Picture, spot: Spot) -> Bool {
+  not (picture.left <= to_pixels(spot.x) + 1 < picture.right())
 }
 
-// Points to a lamp whose middle is off to one side, from the last column. A high lamp with just
-// its edge over that column gets ▲ there, since the one that `draw_top_arrow` drew is out of view.
-fn draw_side_arrow(edit picture: Picture, spot: Spot) {
-  (middle, y) = (to_pixels(spot.x) + 1, to_pixels(spot.y))
-  column = max(picture.left, min(middle, picture.right() - 1))
-  nearest_y = max(picture.bottom, min(y, picture.top() - 1))
-  if middle + 1 < column {
-    picture.badge(column, nearest_y, "◀", lamp_color)
-  } else if middle - 1 > column {
-    picture.badge(column, nearest_y, "▶", lamp_color)
-  } else if middle != column and y > nearest_y {
-    picture.badge(column, nearest_y, "▲", lamp_color)
+// Points to a lamp that's wholly off to one side, or else above the screen, from the cell in view
+// that's nearest to the middle of its foot.
+fn draw_arrow(edit picture: Picture, spot: Spot, color: Color) {
+  (middle, foot) = (to_pixels(spot.x) + 1, to_pixels(spot.y))
+  x = max(picture.left, min(middle, picture.right() - 1))
+  y = max(picture.bottom, min(foot, picture.top() - 1))
+  if middle + 1 < x {
+    picture.badge(x, y, "◀", color)
+  } else if middle - 1 > x {
+    picture.badge(x, y, "▶", color)
+  } else if foot > y {
+    picture.badge(x, y, "▲", color)
   }
 }
 
