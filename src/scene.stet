@@ -6,14 +6,24 @@ import ./stair { Spot, pixel }
 import ./title
 
 const climber_color = Color.numbered(231)
+const ghost_colors: List<u8> = [74, 169, 72, 140, 173, 37, 167, 69, 107, 133]
+const shadow_color = Color.numbered(238)
 
 const lamp_color = Color.numbered(220)
 const glow_color = Color.numbered(136)
 const unlit_color = Color.numbered(240)
-const shadow_color = Color.numbered(238)
+const chain_color = Color.numbered(240)
+
 const open_color = Color.numbered(84)
 const shut_color = Color.numbered(95)
-const ghost_colors: List<u8> = [74, 169, 72, 140, 173, 37, 167, 69, 107, 133]
+const first_doorway_color = Color.numbered(60)
+
+const star_color = Color.numbered(239)
+const tread_color = Color.numbered(103)
+const even_stone_color = Color.numbered(238)
+const odd_stone_color = Color.numbered(237)
+const dim_tread_color = Color.numbered(236)
+const dim_stone_color = Color.numbered(234)
 
 const doorway: List<Text> = [".###.", "#...#", "#...#", "#...#", "#...#", "#...#", "#...#"]
 const shut_door: List<Text> = [".###.", "#.#.#", "#.#.#", "#####", "#.#.#", "#.#.#", "#.#.#"]
@@ -23,6 +33,15 @@ const striding: List<Text> = [".#.", "###", ".#.", ".##"]
 
 // How many pixels of stone show under the first step.
 const ground_depth = 2
+
+// How many pixels of sky the screen keeps over the head that it follows. A lap has room for two
+// jumps and a lamp, so that the player sees what to aim for. The procession has just one row, which
+// leaves the most for the walkers below.
+const lap_headroom = 14
+const procession_headroom = 2
+
+// A lit lamp's glow is narrow for this many ticks, and then wide for as many.
+const glow_ticks = 6
 
 // `looked_at` is the tick that the hourglass shows, if it's open.
 pub fn draw(edit frame: Frame, game: Game, looked_at: Size? = none) {
@@ -49,7 +68,7 @@ fn draw_lap(edit frame: Frame, game: Game, looked_at: Size?) {
   spot = game.spot_on(lived_tick)
 
   // Each thing covers those that were drawn before it.
-  var picture = backdrop(frame, followed_on(game, tick), headroom: 14)
+  var picture = backdrop(frame, followed_on(game, tick), lap_headroom)
   if game.has_lamp_on(lived_tick) {
     draw_doors(edit picture, is_open: true)
     draw_ghosts(edit picture, game, tick)
@@ -141,7 +160,7 @@ fn draw_procession(edit frame: Frame, game: Game) {
 
   walkers = game.procession()
   highest = walkers.max_by(spot => spot.y) else panic("there's always one lap")
-  var picture = backdrop(frame, highest, headroom: 2)
+  var picture = backdrop(frame, highest, procession_headroom)
   draw_doors(edit picture, is_open: true)
   draw_replayed_lamps(edit picture, game)
   for index, spot in walkers {
@@ -200,11 +219,15 @@ fn backdrop(frame: Frame, followed: Spot, headroom: Int) -> Picture {
 fn draw_stars(edit picture: Picture) {
   for y in picture.bottom..picture.top() by 2 {
     for x in picture.left..picture.right() {
-      if (x * x * 7 + y * y * 13 + x * y * 5 + x * 3).floor_mod(97) == 11 {
-        picture.mark(x, y, "·", :numbered(239))
-      }
+      if has_star(x, y) { picture.mark(x, y, "·", star_color) }
     }
   }
+}
+
+// About one place in 97 has a star. The other numbers only scatter them. It goes by the place
+// alone, so that the stars scroll with the stair, and use none of the game's random numbers.
+fn has_star(x: Int, y: Int) -> Bool {
+  (x * x * 7 + y * y * 13 + x * y * 5 + x * 3).floor_mod(97) == 11
 }
 
 // The stair goes on dimly past both ends, since it's endless.
@@ -212,16 +235,16 @@ fn draw_stair(edit picture: Picture) {
   for x in picture.left..picture.right() {
     surface = to_pixels(stair.height_at(x * pixel))
     is_odd = (x * pixel).floor_div(stair.step_width).floor_mod(2) == 1
-    (tread, stone): (u8, u8) = if not (0 <= x * pixel < stair.length) {
-      (236, 234)
+    (tread, stone) = if not (0 <= x * pixel < stair.length) {
+      (dim_tread_color, dim_stone_color)
     } else if is_odd {
-      (103, 237)
+      (tread_color, odd_stone_color)
     } else {
-      (103, 238)
+      (tread_color, even_stone_color)
     }
 
     for y in picture.bottom..min(surface, picture.top()) {
-      picture.dot(x, y, :numbered(if y == surface - 1 { tread } else { stone }))
+      picture.dot(x, y, if y == surface - 1 { tread } else { stone })
     }
   }
 }
@@ -229,16 +252,17 @@ fn draw_stair(edit picture: Picture) {
 // The doorway on the first step is the far side of the door at the top.
 fn draw_doors(edit picture: Picture, is_open: Bool) {
   top = to_pixels(stair.floor_under(stair.last_x))
-  picture.sprite(-1, 0, doorway, :numbered(60))
+  picture.sprite(-1, 0, doorway, first_doorway_color)
   (shape, color) = if is_open { (doorway, open_color) } else { (shut_door, shut_color) }
   picture.sprite(to_pixels(stair.last_x) - 1, top, shape, color)
 }
 
 fn draw_lamp(edit picture: Picture, spot: Spot, tick: Size) {
   (x, y) = (to_pixels(spot.x), to_pixels(spot.y))
-  for chain in y + 3..picture.top() { picture.mark(x + 1, chain, "┊", :numbered(240)) }
+  for chain in y + 3..picture.top() { picture.mark(x + 1, chain, "┊", chain_color) }
   picture.sprite(x, y, lantern, lamp_color)
-  spread = 2 + tick / 6 % 2
+  is_glow_wide = tick / glow_ticks % 2 == 1
+  spread = if is_glow_wide { 3 } else { 2 }
   picture.mark(x + 1 - spread, y, "(", glow_color)
   picture.mark(x + 1 + spread, y, ")", glow_color)
 }
