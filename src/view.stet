@@ -10,29 +10,16 @@ import ./timer { lap_ticks, ticks_per_second }
 
 const tick_length = 1s / ticks_per_second
 
-const controls: List<(Key, Move)> = [
-  (:left, :left),
-  (:char('a'), :left),
-  (:right, :right),
-  (:char('d'), :right),
-  (:down, :stop),
-  (:char('s'), :stop),
-  (:up, :jump),
-  (:char('w'), :jump),
-  (:char(' '), :jump),
-]
+// Each direction has two keys. They make a move, or in the hourglass look this many ticks along the
+// lap.
+table Direction | arrow: Key | letter: Char | move: Move | ticks: Int {
+  left          | :left      | 'a'          | :left      | -1
+  right         | :right     | 'd'          | :right     | 1
+  down          | :down      | 's'          | :stop      | -ticks_per_second
+  up            | :up        | 'w'          | :jump      | ticks_per_second
+}
 
-// How many ticks each key looks along the lap, while the hourglass is open.
-const looks: List<(Key, Int)> = [
-  (:left, -1),
-  (:char('a'), -1),
-  (:right, 1),
-  (:char('d'), 1),
-  (:down, -ticks_per_second),
-  (:char('s'), -ticks_per_second),
-  (:up, ticks_per_second),
-  (:char('w'), ticks_per_second),
-]
+fn Direction.is_pressed(self) -> Bool { ui.is_pressed(@arrow) or ui.is_pressed(:char(@letter)) }
 
 // This runs again after every key or timer, so change the state only inside a handler.
 pub fn show(edit app: App) {
@@ -40,15 +27,17 @@ pub fn show(edit app: App) {
   claim old app.game.phase is :over or (old app.game.ghosts).is_prefix_of(app.game.ghosts)
 
   if app.mode is :looking(_) {
-    for (key, ticks) in looks {
-      if ui.is_pressed(key) { app.look_along(ticks) }
+    for direction in Direction.all {
+      if direction.is_pressed() { app.look_along(direction.ticks) }
     }
 
     if ui.is_pressed(:enter) { app.rewind() }
   } else {
-    for (key, move) in controls {
-      if ui.is_pressed(key) { app.steer(move) }
+    for direction in Direction.all {
+      if direction.is_pressed() { app.steer(direction.move) }
     }
+
+    if ui.is_pressed(:char(' ')) { app.steer(:jump) }
   }
 
   // r is close to w, a, s and d, so it does nothing until the game is over.
@@ -98,17 +87,19 @@ fn seconds(ticks: Size) -> Text {
   "{tenths / 10}.{tenths % 10}s"
 }
 
+// The advice is the second line.
 fn show_advice(app: App, columns: Size) {
   game = app.game
   tick = shown_tick(app)
   lead = if app.mode is :looking(_) { "{time_from_now(tick - game.tick())}  " } else { "" }
-  (text, color): (Text, Color) = match game.lamp.perch {
-    _ if shows_procession(app) => ("Here comes the whole procession.", :usual)
-    _ if game.has_lamp_on(tick) =>
-      ("The door is open! Leave a jump for later, and get to the top.", :usual)
-    :step => ("Jump for the lamp, and then get to the door at the top.", :usual)
-    :head(index, _) =>
-      (countdown_line(game, index, tick, columns - lead.size), scene.ghost_color(index))
+  (text, color): (Text, Color) = if shows_procession(app) {
+    ("Here comes the whole procession.", :usual)
+  } else if game.has_lamp_on(tick) {
+    ("The door is open! Leave a jump for later, and get to the top.", :usual)
+  } else if game.lamp.perch is :head(index, _) {
+    (countdown_line(game, index, tick, columns - lead.size), scene.ghost_color(index))
+  } else {
+    ("Jump for the lamp, and then get to the door at the top.", :usual)
   }
 
   ui.label(lead + text, style: Style { color }, align: :center)
@@ -120,26 +111,49 @@ fn time_from_now(ticks: Int) -> Text {
   "{hundredths / 100}.{(hundredths % 100).zero_pad(2)}s {if ticks < 0 { "back" } else { "ahead" }}"
 }
 
-fn countdown_line(game: Game, index: Size, tick: Size, columns: Int) -> Text {
-  // A line that's too long is cut short with an ellipsis, which mustn't fall inside the number or
-  // the time.
-  name = "Ghost {index + 1}"
-  if columns <= name.size { return "Ghost …" }
+// A part of a line. Part of a number or a time would mislead, so a figure is never cut.
+data Piece { text: Text, is_figure: Bool }
 
-  match ticks_until_under(game.lamp, game.ghosts[index], tick) {
+fn words(text: Str) -> Piece { Piece { text, is_figure: false } }
+fn figure(text: Str) -> Piece { Piece { text, is_figure: true } }
+
+// The long form if it fits, and otherwise as much of the short form as does.
+fn countdown_line(game: Game, index: Size, tick: Size, columns: Int) -> Text {
+  number = "{index + 1}"
+  (long, short): (Text, List<Piece>) = match ticks_until_under(
+    game.lamp,
+    game.ghosts[index],
+    tick,
+  ) {
     some(ticks) => {
       time = seconds(ticks).pad_start(5)
-      if_fits("{name} will be under the lamp in {time}.", columns)
-        else if_fits("{name} in {time}.", columns)
-        else "{name} in …"
+      (
+        "Ghost {number} will be under the lamp in {time}.",
+        [words("Ghost "), figure(number), words(" in "), figure(time), words(".")],
+      )
     }
-    none =>
-      if_fits("{name} won't be under the lamp again in time.", columns) else "{name} is too late."
+    none => (
+      "Ghost {number} won't be under the lamp again in time.",
+      [words("Ghost "), figure(number), words(" is too late.")],
+    )
   }
+
+  if long.size <= columns { long } else { cut_to_fit(short, columns) }
 }
 
-fn if_fits(take line: Text, columns: Int) -> Text? {
-  if line.char_count() <= columns { line } else { none }
+// Joins ASCII pieces into a line, which ends in an ellipsis if they don't all fit.
+fn cut_to_fit(pieces: [Piece], columns: Int) -> Text {
+  whole = pieces.map(piece => piece.text).join("")
+  if whole.size <= columns { return whole }
+
+  var kept = ""
+  for piece in pieces {
+    room = max(columns - 1 - kept.size, 0)
+    if piece.is_figure and piece.text.size > room { break }
+    kept.add(piece.text.first_bytes(room))
+  }
+
+  "{kept}…"
 }
 
 // Names just the keys that work now, in at most 80 columns.
