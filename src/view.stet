@@ -120,31 +120,26 @@ fn figure(text: Str) -> Piece { Piece { text, is_figure: true } }
 // The long form if it fits, and otherwise as much of the short form as does.
 fn countdown_line(game: Game, index: Size, tick: Size, columns: Int) -> Text {
   number = "{index + 1}"
-  (long, short): (Text, List<Piece>) = match ticks_until_under(
-    game.lamp,
-    game.ghosts[index],
-    tick,
-  ) {
+  match ticks_until_under(game.lamp, game.ghosts[index], tick) {
     some(ticks) => {
       time = seconds(ticks).pad_start(5)
-      (
-        "Ghost {number} will be under the lamp in {time}.",
+      if_fits("Ghost {number} will be under the lamp in {time}.", columns) else cut_to_fit(
         [words("Ghost "), figure(number), words(" in "), figure(time), words(".")],
+        columns,
       )
     }
-    none => (
-      "Ghost {number} won't be under the lamp again in time.",
-      [words("Ghost "), figure(number), words(" is too late.")],
-    )
+    none => if_fits("Ghost {number} won't be under the lamp again in time.", columns)
+      else cut_to_fit([words("Ghost "), figure(number), words(" is too late.")], columns)
   }
+}
 
-  if long.size <= columns { long } else { cut_to_fit(short, columns) }
+fn if_fits(take line: Text, columns: Int) -> Text? {
+  if line.char_count() <= columns { line } else { none }
 }
 
 // Joins ASCII pieces into a line, which ends in an ellipsis if they don't all fit.
 fn cut_to_fit(pieces: [Piece], columns: Int) -> Text {
-  whole = pieces.map(piece => piece.text).join("")
-  if whole.size <= columns { return whole }
+  if if_fits(pieces.map(piece => piece.text).join(""), columns) is some(line) { return line }
 
   var kept = ""
   for piece in pieces {
