@@ -28,6 +28,15 @@ test "the arrows and the letters both steer" {
   expect player.app.game.climber.spot == Spot { x: 12, y: 9 }
 }
 
+test "the keys in README.md win a first lap, at a newcomer's pace" {
+  (delay, ticks_between_taps) = (each(0, 7), each(15, 20, 30))
+  var player = Player.new(seed: 7)
+  player.press(right_key, delay)
+  while player.app.game.phase is :climbing { player.press(" ", ticks_between_taps) }
+  expect player.line(0) == "Lap 2  20.0s  Rewinds 3  {"━".repeat(40)}"
+  expect player.line(1).starts_with("Ghost 1 will be under the lamp in")
+}
+
 test "keys that spill over from one lap don't start the next" {
   var player = Player.new()
   player.rush_until_lap_ends()
