@@ -269,6 +269,9 @@ fn Game.climb(edit self) {
 fn Game.begin_next_lap(edit self, taken_at: Size) {
   proved require @taken_at == taken_at and @climber.spot.is_at_door()
 
+  // The ghost ends where the climber was. Saying so here keeps the proof of `advance` quick.
+  claim @latest_spot() == old @climber.spot
+
   ghost = Ghost.new(@trail())
   trophy = Trophy { spot: @lamp.spot, taken_at }
   prove is_whole_lap(ghost.path, trophy)
