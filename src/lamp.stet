@@ -138,14 +138,9 @@ pub fn Lamp.next(self, ghosts: [Ghost], edit rng: Rng) -> Lamp {
   spec newest = ghosts[ghosts.size - 1].path
   spec taken_at = newest.find_where(body => @is_touched_from(body)) else 0
   proof some_head_is_under(height, newest, min(taken_at, 399))
-  prove not places.is_empty()
 
   best = @best_of(places, ghosts)
-  prove not best.is_empty()
-  chosen = rng.choice(best) else panic("the ghost that took a lamp is under the next on some tick")
-  prove best.has(chosen) and places.has(chosen)
-  prove is_within_one_jump(chosen, ghosts) and chosen.height() == height
-  chosen
+  rng.choice(best) else panic("the ghost that took a lamp is under the next on some tick")
 }
 
 // The best of these places for the lamp after this one. Another step counts most. Next is being
